@@ -1,0 +1,58 @@
+// The kinds of page, and the pointers that each one holds.
+//
+// The pointers form one tree, so each movable page that's in use has exactly one page that points
+// to it, its owner. The header points to a chain of table pages, each of those to its table's
+// B+tree, and the leaves to the chains that hold long values.
+import ./layout { PageCount, PageId, PageSize }
+
+pub type Page =
+  | header(Header)
+  | map(owners: List<PageId?>)  // A free page has no owner.
+  | table(Table)
+  | branch(Branch)
+  | leaf(rows: List<Row>)
+  | overflow(Overflow)
+  | blank  // This fills the place of a page that was freed before it was ever committed.
+
+// `stamp` is drawn at random for each commit, and ties a journal to the file that it can undo.
+pub data Header { page_size: PageSize, stamp: u64, space: Space, first_table: PageId? }
+
+// No page below `search_from` is free.
+pub data Space { page_count: PageCount, free_count: PageCount, search_from: PageCount }
+
+pub data Table { name: Value, root: PageId, next: PageId? }
+
+// `children[i]` has the keys from `keys[i - 1]` up to, but not including, `keys[i]`.
+pub data Branch { keys: List<Int>, children: List<PageId> }
+
+pub data Row { key: Int, value: Value }
+pub type Value = short(bytes: List<u8>) | long(first: PageId)
+pub data Overflow { bytes: List<u8>, next: PageId? }
+
+// The file isn't as this program would have left it. `problem` follows the words "page N".
+pub data Damaged { page: Int, problem: Text }
+
+pub fn damaged(page: Int, problem: Str) -> Damaged { Damaged { page, problem } }
+
+fn Value.pointer(self) -> PageId? {
+  match self {
+    :short(_) => none
+    :long(first) => first
+  }
+}
+
+fn listed(pointer: PageId?) -> List<PageId> {
+  if pointer is some(id) { [id] } else { [] }
+}
+
+// Returns the pages that this one points to.
+pub fn Page.pointers(self) -> List<PageId> {
+  match self {
+    :header(header) => listed(header.first_table)
+    :table(entry) => listed(entry.root) + listed(entry.next) + listed(entry.name.pointer())
+    :branch(branch) => branch.children
+    :leaf(rows) => rows.filter_map(row => row.value.pointer())
+    :overflow(piece) => listed(piece.next)
+    :map(_) | :blank => []
+  }
+}
