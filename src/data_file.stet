@@ -1,0 +1,207 @@
+// Reads and writes a store's pages, so that each change is made in full or not at all.
+//
+// A store is a folder. Its pages are in `data`, and `journal` is there only during a change:
+// 1. The old contents of a page are synced to the journal before the page is overwritten.
+// 2. The data is synced.
+// 3. The journal is removed. This commits the change, since a journal that's found is undone.
+// 4. Only then is the file cut to its new size, so the journal needn't hold the pages that go.
+import io
+import ./journal { Journal, Origin }
+import ./layout { PageId, PageSize, header_page }
+import ./page { Header, Page, Space, damaged }
+import ./page_format
+
+pub table OpenError | message: Str {
+  no_store          | "there's no store there"
+  already_exists    | "there's a store there already"
+  foreign_journal   | "the journal belongs to another data file"
+}
+
+pub type DataFile {
+  folder: Path,
+  file: io.File,
+  lock: io.Lock,
+  pub readonly committed: Header,
+  journal: Journal? = none,
+  // The pages that may be overwritten: they're in the journal, or held nothing at the last commit.
+  expendable: Set<PageId> = Set(),
+}
+
+fn data_path(folder: Path) -> Path { "{folder}/data" }
+fn journal_path(folder: Path) -> Path { "{folder}/journal" }
+
+// Creates a store that has no tables.
+pub fn create(folder: Path, page_size: PageSize) {
+  space = Space { page_count: 1, free_count: 0, search_from: 1 }
+  header = Header { page_size, stamp: new_stamp(), space, first_table: none }
+  io.make_folders(folder)
+  _lock = io.lock("{folder}/")
+  if io.exists(data_path(folder)) { fail OpenError.already_exists }
+  if io.exists(journal_path(folder)) { fail OpenError.foreign_journal }
+  io.save_new(data_path(folder), page_format.encode(:header(header), header_page, page_size))
+}
+
+fn new_stamp() -> u64 { Random.bytes(8).load_le64(0) }
+
+// Waits until nobody is changing the store. Other readers may have it open too.
+pub fn DataFile.open_to_read(folder: Path) -> DataFile {
+  lock = lock_store(folder, shared: true)
+  if io.exists(journal_path(folder)) {
+    _ = take lock
+    return DataFile.open_to_change(folder)
+  }
+
+  file = io.open(data_path(folder))
+  committed = read_header(file)
+  DataFile { folder, file, lock, committed }
+}
+
+// Waits until nobody else has the store open, and undoes any change that was left unfinished.
+pub fn DataFile.open_to_change(folder: Path) -> DataFile {
+  lock = lock_store(folder, shared: false)
+  recover(folder)
+  file = io.open_to_write(data_path(folder), create: false)
+  committed = read_header(file)
+  DataFile { folder, file, lock, committed }
+}
+
+fn lock_store(folder: Path, shared: Bool) -> io.Lock {
+  if not io.exists(data_path(folder)) { fail OpenError.no_store }
+  io.lock("{folder}/", shared: shared)
+}
+
+fn read_header(file: io.File) -> Header {
+  header = read_header_page(file)
+  whole_pages = file.size() / header.page_size
+  if whole_pages < header.space.page_count { fail damaged(whole_pages, "has been cut off") }
+  header
+}
+
+fn read_header_page(file: io.File) -> Header {
+  start = file.read_exact(0, page_format.signature_bytes) else fail OpenError.no_store
+  page_size = page_format.page_size_of(start) else fail OpenError.no_store
+  page = page_format.decode(read_bytes(file, header_page, page_size), header_page)
+  :header(header) = page else panic("page 0 is always read as a header")
+  header
+}
+
+fn read_bytes(file: io.File, id: PageId, page_size: PageSize) -> List<u8> {
+  file.read_exact(id * page_size, page_size) else fail damaged(id, "has been cut off")
+}
+
+pub fn DataFile.read(self, id: PageId) -> Page {
+  page_format.decode(read_bytes(@file, id, @committed.page_size), id)
+}
+
+pub fn DataFile.size(self) -> Size { @file.size() }
+
+// Spares the journal a page that was free at the last commit.
+pub fn DataFile.skip_journal_for(edit self, id: PageId) { @expendable.add(id) }
+
+// Writes pages as part of the change. They can be read back, but only last once it's committed.
+pub fn DataFile.write(edit self, pages: Map<PageId, Page>) {
+  ids = pages.keys().sorted()
+  @save_originals(ids)
+
+  // Neighbors go in one write.
+  page_size = @committed.page_size
+  var run = List<u8>()
+  for at, id in ids {
+    run.append(page_format.encode(pages[id], id, page_size))
+    if ids.get(at + 1) is some(next) and next == id + 1 { continue }
+    @file.write_at((id + 1) * page_size - run.size, run)
+    run.clear()
+  }
+}
+
+fn DataFile.save_originals(edit self, ids: [PageId]) {
+  needed = ids.filter(id => id < @committed.space.page_count and not @expendable.has(id))
+  originals = needed.map(id => (id, read_bytes(@file, id, @committed.page_size)))
+  @started_journal().save(originals)
+  @expendable.extend(needed)
+}
+
+fn DataFile.started_journal(edit self) -> edit Journal fails io.Error {
+  if @journal is none {
+    origin = Origin {
+      page_size: @committed.page_size,
+      page_count: @committed.space.page_count,
+      old_stamp: @committed.stamp,
+      new_stamp: new_stamp(),
+    }
+
+    @journal = Journal.create(journal_path(@folder), data_path(@folder), origin)
+  }
+
+  @journal else panic("the journal was just started")
+}
+
+// Writes the last of the change's pages and its header, and makes the change last. Returns how many
+// bytes were cut from the file, which includes any that an earlier run was killed too soon to cut.
+pub fn DataFile.commit(edit self, take pages: Map<PageId, Page>, header: Header) -> Size {
+  if @journal is not none or not pages.is_empty() or header != @committed {
+    stamped = Header { ..header, stamp: @started_journal().origin.new_stamp }
+    pages[header_page] = :header(stamped)
+    @write(pages)
+    @file.sync()
+    @committed = stamped
+    @journal = none
+    @expendable.clear()
+  }
+
+  // This is needed even with no journal. An earlier run may have removed its own and been killed
+  // before that was on the disk, and a power cut would then undo a change that we've built on.
+  io.remove(journal_path(@folder))
+
+  kept_bytes = header.space.page_count * header.page_size
+  spare_bytes = @file.size() - kept_bytes
+  if spare_bytes > 0 {
+    @file.resize(kept_bytes)
+    @file.sync()
+  }
+
+  Size.of(spare_bytes) else fail damaged(header.space.page_count - 1, "has been cut off")
+}
+
+// Undoes whatever has been written since the last commit.
+pub fn DataFile.roll_back(self) { recover(@folder) }
+
+// Undoes the change in the journal, if there is one. If this is interrupted, it can be run again.
+// It opens both files anew, since a handle is of no use once a sync through it has failed.
+fn recover(folder: Path) {
+  if not io.exists(journal_path(folder)) { return }
+  file = io.open_to_write(data_path(folder), create: false)
+  if Journal.open(journal_path(folder)) is some(journal) {
+    undo(journal, file)
+  } else {
+    _ = read_header(file)  // If this isn't a store, then `journal` isn't ours to remove.
+  }
+
+  io.remove(journal_path(folder))
+}
+
+fn undo(journal: Journal, file: io.File) {
+  origin = journal.origin
+  if intact_stamp(file) is some(stamp) and stamp != origin.old_stamp and stamp != origin.new_stamp {
+    fail OpenError.foreign_journal
+  }
+
+  // Its writer may have been killed before a sync, and we're about to rely on all of it.
+  journal.save([])
+  journal.each_page((id, contents) => file.write_at(id * origin.page_size, contents))
+  old_size = origin.page_count * origin.page_size
+  if file.size() > old_size { file.resize(old_size) }
+  file.sync()
+}
+
+// Returns none if the header is torn, as a power cut during a commit may leave it.
+fn intact_stamp(file: io.File) -> u64? {
+  header = read_header_page(file) catch e {
+    match e {
+      io.Error(failure) => fail failure
+      else => return none
+    }
+  }
+
+  header.stamp
+}

@@ -1,0 +1,88 @@
+import system { FakeDisk }
+import ./page { Damaged, Overflow }
+
+with Fs, Disk, FileInfo, FileControl = FakeDisk.new()
+
+fn marked(mark: u8) -> Page {
+  :overflow(Overflow { bytes: List.filled(4000, mark), next: none })
+}
+
+fn marked_pages(count: u8, mark: u8) -> Map<PageId, Page> {
+  var pages = Map<PageId, Page>()
+  for id in 1..=Int(count) { pages[id] = marked(mark) }
+  pages
+}
+
+// Leaves `count` pages after the header, all with this mark. Each is written twice on the way.
+fn rewrite(count: u8, mark: u8) -> Size {
+  var file = DataFile.open_to_change("db")
+  file.write(marked_pages(count, 99))
+  space = Space { ..file.committed.space, page_count: Int(count) + 1 }
+  file.commit(marked_pages(count, mark), Header { ..file.committed, space })
+}
+
+fn holds(count: u8, mark: u8) -> Bool {
+  file = DataFile.open_to_read("db")
+  file.committed.space.page_count == Int(count) + 1
+    and marked_pages(count, mark).all((id, page) => file.read(id) == page)
+}
+
+fn create_with_four_pages() {
+  create("db", 4096)
+  _ = rewrite(4, 1)
+}
+
+fn abandon_a_change() {
+  var file = DataFile.open_to_change("db")
+  file.write(marked_pages(6, 2))
+}
+
+test "a commit cuts the file, and says by how much" {
+  create_with_four_pages()
+  expect rewrite(1, 2) == 3 * 4096
+  expect holds(1, 2) and Fs.files["db/data"].size == 2 * 4096 and not Fs.files.has("db/journal")
+}
+
+test "a reader undoes a change that was abandoned" {
+  create_with_four_pages()
+  before = io.read("db/data")
+  abandon_a_change()
+  expect io.read("db/data") != before
+  expect holds(4, 1) and io.read("db/data") == before and not Fs.files.has("db/journal")
+}
+
+test "a power cut that garbles its writes leaves the old pages or the new" {
+  create_with_four_pages()
+  count: u8 = each(2, 6)
+  Disk.garbles_torn_writes = true
+  Disk.power_loss_after = each(0..20)
+  var is_committed = true
+  _ = rewrite(count, 2) catch _ { is_committed = false }
+  Disk.restart(each(0..8))
+  expect holds(count, 2) or (not is_committed and holds(4, 1))
+}
+
+test "a journal isn't applied to a data file that was restored from a backup" {
+  create_with_four_pages()
+  backup = io.read("db/data")
+  _ = rewrite(4, 3)
+  abandon_a_change()
+  io.save("db/data", backup)
+  expect holds(4, 1) fails OpenError.foreign_journal
+  expect io.read("db/data") == backup
+}
+
+test "somebody else's files are left alone" {
+  io.make_folders("db")
+  io.save("db/journal", "Dear diary")
+  expect create("db", 4096) fails OpenError.foreign_journal
+  io.save("db/data", "1,2,3")
+  expect holds(0, 0) fails OpenError.no_store
+  expect io.read_text("db/journal") == "Dear diary"
+}
+
+test "a file that has lost its end is refused" {
+  create_with_four_pages()
+  io.open_to_write("db/data").resize(5 * 4096 - 1)
+  expect holds(4, 1) fails Damaged { page: 4, problem: "has been cut off" }
+}
