@@ -1,0 +1,74 @@
+import io
+import system { FakeDisk }
+import ./page { Damaged, Overflow }
+
+with Fs, Disk, FileInfo, FileControl = FakeDisk.new()
+
+type GiveUp {}
+
+fn piece(mark: u8, next: PageId? = none) -> Page { :overflow(Overflow { bytes: [mark], next }) }
+
+// Fills pages 2 to 31 and 33 to 42.
+fn create_with_forty_pages() {
+  data_file.create("db", 128)
+  changing("db", (edit pager) => for _ in 0..40 { _ = pager.add(piece(1)) })
+}
+
+test "the file grows around the pages of the map" {
+  create_with_forty_pages()
+  reading("db", pager => {
+    expect pager.space.page_count == 43 and pager.file_size() == 43 * 128
+    for id in 1..43 { expect (pager.fetch(id) is :map(_)) == (id == 1 or id == 32) }
+  })
+}
+
+test "holes are filled lowest first, whichever transaction made them" {
+  create_with_forty_pages()
+  changing("db", (edit pager) => for id in [35, 9, 20] { _ = pager.remove(id) })
+  changing("db", (edit pager) => {
+    expect pager.add(piece(2)) == 9
+    for id in [30, 7, 3] { _ = pager.remove(id) }
+    expect List.filled_by(6, _ => Int(pager.add(piece(2)))) == [3, 7, 20, 30, 35, 43]
+  })
+}
+
+test "the map follows a pointer from one page to another" {
+  create_with_forty_pages()
+  changing("db", (edit pager) => pager.change(5, (edit page) => page = piece(1, next: 40)))
+  changing("db", (edit pager) => {
+    expect pager.recorded_owner(40) == 5
+    pager.change(6, (edit page) => page = piece(1, next: 40))
+    _ = pager.remove(5)
+  })
+
+  changing("db", (edit pager) => {
+    expect pager.recorded_owner(40) == 6 and pager.recorded_owner(5) is none
+  })
+}
+
+test "a failed change is undone, though it reused a page and outgrew the cache" {
+  create_with_forty_pages()
+  before = io.read("db/data")
+  expect changing("db", cache_bytes: 0, (edit pager) => {
+    _ = pager.remove(7)
+    for _ in 0..30 {
+      _ = pager.add(piece(2))
+      pager.make_room()
+    }
+
+    if io.read("db/data") != before { fail GiveUp {} }
+  }) fails GiveUp {}
+
+  expect io.read("db/data") == before and not io.exists("db/journal")
+}
+
+test "a page that's freed as soon as it's added still has its place in the file" {
+  data_file.create("db", 128)
+  changing("db", (edit pager) => {
+    id = pager.add(piece(1))
+    _ = pager.remove(id)
+    expect pager.remove(id) fails Damaged { page: 2, .. }
+  })
+
+  expect reading("db", pager => (pager.space.free_count, pager.file_size())) == (1, 3 * 128)
+}
