@@ -34,7 +34,7 @@ pub data Damaged { page: Int, problem: Text }
 
 pub fn damaged(page: Int, problem: Str) -> Damaged { Damaged { page, problem } }
 
-fn Value.pointer(self) -> PageId? {
+pub fn Value.pointer(self) -> PageId? {
   match self {
     :short(_) => none
     :long(first) => first

@@ -1,0 +1,62 @@
+// What a B+tree does within one node, which is a leaf or a branch. None of this touches the file.
+import ./layout { PageSize, capacity }
+import ./page { Branch, Page, Row }
+import ./page_format { max_children, row_bytes }
+
+pub type Fill = under_half | enough | overfull
+
+// The upper part of a node that was split, and the lowest key that belongs in it.
+pub data Split { separator: Int, upper: Page }
+
+// Returns none if the page isn't a node.
+pub fn fill(page: Page, page_size: PageSize) -> Fill? {
+  (used, room) = match page {
+    :leaf(rows) => (rows.sum(row => row_bytes(row)), capacity(page_size))
+    :branch(branch) => (Int(branch.children.size), max_children(page_size))
+    else => return none
+  }
+
+  if used > room { :overfull } else if used * 2 < room { :under_half } else { :enough }
+}
+
+// Returns the position of the child whose range has this key.
+pub fn child_for(branch: Branch, key: Int) -> Size {
+  branch.keys.partition_point(separator => separator <= key)
+}
+
+// Puts a row in its place among a leaf's rows, and returns the one that had its key.
+pub fn put_row(edit rows: List<Row>, take row: Row) -> Row? {
+  at = rows.partition_point(other => other.key < row.key)
+  if at < rows.size and rows[at].key == row.key { return replace(edit rows[at], row) }
+  rows.insert(at, row)
+  none
+}
+
+// Moves the upper part out of an overfull node. After an append, a leaf gives up only its new row,
+// so that a table that's loaded in order has full leaves.
+pub fn split(edit page: Page, is_append: Bool) -> Split {
+  match edit page {
+    :leaf(rows) => {
+      upper = rows.split_off(if is_append { rows.size - 1 } else { middle(rows) })
+      Split { separator: upper[0].key, upper: :leaf(upper) }
+    }
+    :branch(branch) => {
+      at = branch.children.size / 2
+      upper = Branch { keys: branch.keys.split_off(at), children: branch.children.split_off(at) }
+      Split { separator: branch.keys.remove(at - 1), upper: :branch(upper) }
+    }
+    else => panic("only a node can be overfull")
+  }
+}
+
+// Returns the position that divides the rows' bytes most evenly.
+fn middle(rows: [Row]) -> Size {
+  total = rows.sum(row => row_bytes(row))
+  var below = 0
+  for at, row in rows {
+    if 2 * below + row_bytes(row) >= total { return at }
+    below += row_bytes(row)
+  }
+
+  rows.size
+}

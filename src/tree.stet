@@ -1,0 +1,114 @@
+// A table's rows, in a B+tree. The root stays in its page as the tree grows taller or shorter.
+import ./layout { PageId }
+import ./node
+import ./page { Branch, Page, Row, damaged }
+import ./pager { Pager }
+import ./values
+
+// A branch has at least two children, so a taller tree would have more pages than can be numbered.
+pub const max_height = 32
+
+pub const not_node = "should be part of a tree"
+pub const too_deep = "is deeper than any tree can be"
+
+// The keys from `first` to `last`, including both.
+pub data KeyRange { first: Int = Int.min_value(), last: Int = Int.max_value() }
+
+// The way from the root to a leaf. `next_key` is where the following leaf's range begins.
+data Route { turns: List<Turn>, leaf: PageId, next_key: Int? }
+data Turn { parent: PageId, position: Size, child: PageId }
+
+pub fn create(edit pager: Pager) -> PageId { pager.add(:leaf([])) }
+
+// Passes on the key and value of each row in the range, in order.
+pub fn scan<E>(pager: Pager, root: PageId, range: KeyRange, visit: fn(Int, [u8]) fails E) {
+  var pending: List<(PageId, Int)> = [(root, 1)]
+  while pending.pop() is some((id, depth)) {
+    if depth > max_height { fail damaged(id, too_deep) }
+    match pager.fetch(id) {
+      :leaf(rows) => for row in take rows {
+        if range.first <= row.key <= range.last { visit(row.key, values.read(pager, row.value)) }
+      }
+      :branch(branch) => {
+        start = node.child_for(branch, range.first)
+        end = node.child_for(branch, range.last) + 1
+        for at in reverse start..end { pending.push((branch.children[at], depth + 1)) }
+      }
+      else => fail damaged(id, not_node)
+    }
+  }
+}
+
+pub fn get(pager: Pager, root: PageId, key: Int) -> List<u8>? {
+  var found: List<u8>? = none
+  scan(pager, root, KeyRange { first: key, last: key }, (_, value) => found = copy value)
+  found
+}
+
+// Adds a row, or replaces the one that has this key.
+pub fn put(edit pager: Pager, root: PageId, key: Int, bytes: [u8]) {
+  route = route_to(edit pager, root, key)
+  value = values.save(edit pager, bytes)
+  var is_append = false
+  replaced = pager.change(route.leaf, (edit page) => {
+    :leaf(rows) = edit page else panic("a route ends at a leaf")
+    is_append = route.next_key is none and rows.last() is some(last) and last.key < key
+    node.put_row(edit rows, Row { key, value })
+  })
+
+  if replaced is some(row) { values.free(edit pager, row.value) }
+  rebalance(edit pager, root, route, is_append)
+  pager.make_room()
+}
+
+fn route_to(edit pager: Pager, root: PageId, key: Int) -> Route {
+  var turns = List<Turn>(), id = root, next_key: Int? = none
+  for _ in 0..max_height {
+    next_turn: Turn? = pager.look(id, page => match page {
+      :leaf(_) => none
+      :branch(branch) => {
+        position = node.child_for(branch, key)
+        if branch.keys.get(position) is some(separator) { next_key = separator }
+        Turn { parent: id, position, child: branch.children[position] }
+      }
+      else => fail damaged(id, not_node)
+    })
+
+    turn = next_turn else return Route { turns, leaf: id, next_key }
+    turns.push(turn)
+    id = turn.child
+  }
+
+  fail damaged(id, too_deep)
+}
+
+// Mends the nodes along a route, from the leaf that has changed up to the root.
+fn rebalance(edit pager: Pager, root: PageId, route: Route, is_append: Bool) {
+  for turn in reverse route.turns {
+    if fill(edit pager, turn.child) is not :overfull { return }
+    split_child(edit pager, turn, is_append)
+  }
+
+  if fill(edit pager, root) is :overfull { add_level(edit pager, root, is_append) }
+}
+
+fn fill(edit pager: Pager, id: PageId) -> node.Fill {
+  page_size = pager.page_size
+  pager.look(id, page => node.fill(page, page_size)) else fail damaged(id, not_node)
+}
+
+fn split_child(edit pager: Pager, turn: Turn, is_append: Bool) {
+  split = pager.change(turn.child, (edit page) => node.split(edit page, is_append))
+  upper = pager.add(take split.upper)
+  pager.change(turn.parent, (edit page) => {
+    :branch(branch) = edit page else panic("a turn is made at a branch")
+    branch.keys.insert(turn.position, split.separator)
+    branch.children.insert(turn.position + 1, upper)
+  })
+}
+
+fn add_level(edit pager: Pager, root: PageId, is_append: Bool) {
+  child = pager.add(pager.fetch(root))
+  pager.change(root, (edit page) => page = :branch(Branch { keys: [], children: [child] }))
+  split_child(edit pager, Turn { parent: root, position: 0, child }, is_append)
+}
