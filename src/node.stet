@@ -60,3 +60,30 @@ fn middle(rows: [Row]) -> Size {
 
   rows.size
 }
+
+// Undoes a split, which may leave the node overfull. Returns false if the two aren't of one kind.
+pub fn join(edit page: Page, separator: Int, take upper: Page) -> Bool {
+  match take upper {
+    :leaf(upper_rows) => {
+      :leaf(rows) = edit page else return false
+      rows.append(upper_rows)
+    }
+    :branch(upper_branch) => {
+      :branch(branch) = edit page else return false
+      branch.keys.push(separator)
+      branch.keys.extend(upper_branch.keys)
+      branch.children.extend(upper_branch.children)
+    }
+    else => return false
+  }
+
+  true
+}
+
+// Removes and returns the rows whose keys are from `first` to `last`.
+pub fn remove_rows(edit rows: List<Row>, first: Int, last: Int) -> List<Row> {
+  above = rows.split_off(rows.partition_point(row => row.key <= last))
+  removed = rows.split_off(rows.partition_point(row => row.key < first))
+  rows.append(above)
+  removed
+}

@@ -61,6 +61,43 @@ pub fn put(edit pager: Pager, root: PageId, key: Int, bytes: [u8]) {
   pager.make_room()
 }
 
+// Deletes the rows in the range, a leaf at a time, and returns how many there were.
+pub fn delete(edit pager: Pager, root: PageId, range: KeyRange) -> Int {
+  var count = 0, key = range.first
+  loop {
+    route = route_to(edit pager, root, key)
+    count += delete_in_leaf(edit pager, root, route, range)
+    pager.make_room()
+    key = route.next_key else return count
+    if key > range.last { return count }
+  }
+}
+
+fn delete_in_leaf(edit pager: Pager, root: PageId, route: Route, range: KeyRange) -> Size {
+  removed = pager.change(route.leaf, (edit page) => {
+    :leaf(rows) = edit page else panic("a route ends at a leaf")
+    node.remove_rows(edit rows, range.first, range.last)
+  })
+
+  for row in removed { values.free(edit pager, row.value) }
+  if not removed.is_empty() { rebalance(edit pager, root, route, is_append: false) }
+  removed.size
+}
+
+// Frees every page of a tree that nothing points to any longer.
+pub fn destroy(edit pager: Pager, root: PageId) {
+  var pending: List<PageId> = [root]
+  while pending.pop() is some(id) {
+    match pager.remove(id) {
+      :leaf(rows) => for row in rows { values.free(edit pager, row.value) }
+      :branch(branch) => pending.extend(branch.children)
+      else => fail damaged(id, not_node)
+    }
+
+    pager.make_room()
+  }
+}
+
 fn route_to(edit pager: Pager, root: PageId, key: Int) -> Route {
   var turns = List<Turn>(), id = root, next_key: Int? = none
   for _ in 0..max_height {
@@ -85,11 +122,18 @@ fn route_to(edit pager: Pager, root: PageId, key: Int) -> Route {
 // Mends the nodes along a route, from the leaf that has changed up to the root.
 fn rebalance(edit pager: Pager, root: PageId, route: Route, is_append: Bool) {
   for turn in reverse route.turns {
-    if fill(edit pager, turn.child) is not :overfull { return }
-    split_child(edit pager, turn, is_append)
+    match fill(edit pager, turn.child) {
+      :overfull => split_child(edit pager, turn, is_append)
+      :under_half if not is_append => merge_child(edit pager, turn)
+      :under_half | :enough => return
+    }
   }
 
-  if fill(edit pager, root) is :overfull { add_level(edit pager, root, is_append) }
+  match fill(edit pager, root) {
+    :overfull => add_level(edit pager, root, is_append)
+    :under_half => drop_spare_level(edit pager, root)
+    :enough => {}
+  }
 }
 
 fn fill(edit pager: Pager, id: PageId) -> node.Fill {
@@ -107,8 +151,37 @@ fn split_child(edit pager: Pager, turn: Turn, is_append: Bool) {
   })
 }
 
+// Joins a node with its neighbor. If they don't fit in one page, they share two evenly.
+fn merge_child(edit pager: Pager, turn: Turn) {
+  position = max(turn.position - 1, 0)
+  (lower, separator, upper) = pager.change(turn.parent, (edit page) => {
+    :branch(branch) = edit page else panic("a turn is made at a branch")
+    (branch.children[position], branch.keys.remove(position), branch.children.remove(position + 1))
+  })
+
+  if lower == upper { fail damaged(lower, "is pointed to twice") }
+  upper_page = pager.remove(upper)
+  if not pager.change(lower, (edit page) => node.join(edit page, separator, upper_page)) {
+    fail damaged(upper, "isn't the same kind of page as its neighbor")
+  }
+
+  if fill(edit pager, lower) is :overfull {
+    split_child(edit pager, Turn { parent: turn.parent, position, child: lower }, is_append: false)
+  }
+}
+
 fn add_level(edit pager: Pager, root: PageId, is_append: Bool) {
   child = pager.add(pager.fetch(root))
   pager.change(root, (edit page) => page = :branch(Branch { keys: [], children: [child] }))
   split_child(edit pager, Turn { parent: root, position: 0, child }, is_append)
+}
+
+// Replaces a root that has only one child with that child.
+fn drop_spare_level(edit pager: Pager, root: PageId) {
+  only_child: PageId? = pager.look(root, page => {
+    if page is :branch(branch) and branch.children is [child] { child } else { none }
+  })
+
+  child_page = pager.remove(only_child else return)
+  pager.change(root, (edit page) => page = child_page)
 }

@@ -69,3 +69,58 @@ test "a tree that points to itself is reported" {
     expect put(edit pager, root_page, 1, "") fails Damaged { .. }
   })
 }
+
+fn used_pages(pager: Pager) -> Int { pager.space.page_count - pager.space.free_count }
+
+test "a deletion takes the rows in its range and no others" (seed: u64) {
+  create_tree()
+  var rng = random.new(seed)
+  var model = List.filled_by(300, key => (Int(key), value_of(key, rng.below(70))))
+  changing(
+    "db",
+    (edit pager) => for (key, value) in model { put(edit pager, root_page, key, value) },
+  )
+  for _ in 0..8 {
+    first = rng.below(300)
+    last = first + rng.below(120) - 5
+    changing("db", cache_bytes: 2048, (edit pager) => {
+      count = delete(edit pager, root_page, KeyRange { first, last })
+      expect count == model.count(row => first <= row.0 <= last)
+    })
+
+    model.retain(row => not (first <= row.0 <= last))
+    expect saved_rows() == model
+  }
+}
+
+test "deleting nine rows in ten frees most pages, though it empties no leaf by itself" {
+  create_tree()
+  changing("db", (edit pager) => {
+    for key in 0..1200 { put(edit pager, root_page, key, "") }
+    before = used_pages(pager)
+    for key in 0..1200 {
+      if key % 10 != 0 {
+        _ = delete(edit pager, root_page, KeyRange { first: key, last: key })
+      }
+    }
+
+    expect used_pages(pager) * 4 <= before
+  })
+}
+
+test "deleting every row leaves only the root, and destroying a tree leaves nothing" {
+  create_tree()
+  is_destroyed = each(false, true)
+  changing("db", (edit pager) => {
+    for key in 0..200 { put(edit pager, root_page, key, value_of(key, key)) }
+    for key in [Int.min_value(), Int.max_value()] { put(edit pager, root_page, key, "") }
+    if is_destroyed {
+      destroy(edit pager, root_page)
+    } else {
+      expect delete(edit pager, root_page, KeyRange {}) == 202
+    }
+
+    header_and_map = 1 + (pager.space.page_count - 1).ceil_div(31)
+    expect used_pages(pager) == header_and_map + Int(not is_destroyed)
+  })
+}
