@@ -1,0 +1,29 @@
+// The command line. The comments on its fields and cases are the program's help.
+import cli
+import ./layout { PageSize }
+
+// Keeps tables in the folder STORE, and gives disk space back after a deletion.
+pub data Options { store: cli.File, command: Command }
+
+pub type Command =
+  | init(Init)                                             // make an empty store
+  | create(table: TableName)                               // add a table
+  | drop(table: TableName)                                 // remove a table and its rows
+  | tables                                                 // list the tables
+  | put(table: TableName, key: Int, value: Text)           // add or replace a row
+  | get(table: TableName, key: Int)                        // print a row's value
+  | delete(table: TableName, keys: KeyList)                // delete the rows with these keys
+  | delete_range(table: TableName, first: Int, last: Int)  // delete the rows from FIRST to LAST
+
+pub data Init {
+  page_size: PageSize = 4096,  // the size of a page in bytes
+}
+
+pub type TableName = Text where is_table_name(it), "can't be empty or have control characters"
+pub type KeyList = List<Int> where it.size > 0
+
+fn is_table_name(name: Str) -> Bool {
+  not name.is_empty() and name.bytes.all(byte => byte >= ' ' and byte != 0x7f)
+}
+
+pub Options is cli.Cli { store as "STORE", command as "COMMAND" }
