@@ -6,9 +6,10 @@ import cli
 import io
 import system
 import ./data_file { OpenError }
-import ./options { Command, Options }
+import ./options { Command, Options, Scan }
 import ./page { Damaged }
 import ./pager { StoreFull, changing, reading }
+import ./row_text { InvalidLine, TextRow }
 import ./tables { TableError }
 import ./tree { KeyRange }
 
@@ -22,6 +23,8 @@ fn run(store: Path, command: Command) {
     :tables => for name in reading(store, tables.names) { print_line(name) }
     :put(name, key, value) => put(store, name, key, system.raw_name_bytes(value))
     :get(name, key) => get(store, name, key)
+    :load(name) => load(store, name)
+    :scan(name, bounds) => scan(store, name, bounds)
     :delete(name, keys) => {
       delete(store, name, keys.sorted().map(key => KeyRange { first: key, last: key }))
     }
@@ -36,6 +39,37 @@ fn put(store: Path, name: Str, key: Int, value: [u8]) {
 fn get(store: Path, name: Str, key: Int) {
   found = reading(store, pager => tree.get(pager, tables.root_of(pager, name), key))
   print_line(found else fail NoSuchRow { key })
+}
+
+fn load(store: Path, name: Str) {
+  // The input is read before the store is locked. Otherwise a slow source would keep everyone
+  // waiting, and a scan of this same store couldn't be the source at all.
+  var rows = List<TextRow>()
+  io.each_stdin_line(line => {
+    rows.push(row_text.parse_row(line) else fail InvalidLine { number: rows.size + 1 })
+  })
+
+  // In this order, each leaf is written once. The sort is stable, so a key's last line wins.
+  rows.sort_by_int(row => row.key)
+  changing(store, (edit pager) => {
+    root = tables.root_of(pager, name)
+    for row in rows { tree.put(edit pager, root, row.key, row.value) }
+  })
+
+  Console.print("loaded {rows.size.with_noun("row", "rows")}")
+}
+
+fn scan(store: Path, name: Str, bounds: Scan) {
+  range = KeyRange { first: bounds.from else Int.min_value(), last: bounds.to else Int.max_value() }
+  var line = List<u8>()
+  io.with_stdout(add => reading(store, pager => {
+    tree.scan(pager, tables.root_of(pager, name), range, (key, value) => {
+      line.clear()
+      row_text.put_row(edit line, key, value)
+      line.push('\n')
+      add(line)
+    })
+  }))
 }
 
 fn delete(store: Path, name: Str, ranges: [KeyRange]) {
@@ -65,6 +99,7 @@ fn main() -> u8 {
       StoreFull(_) => "the store has as many pages as it can number"
       TableError(:missing(name)) => "there's no table named {name}"
       TableError(:exists(name)) => "there's already a table named {name}"
+      InvalidLine(e) => "line {e.number} isn't a key, a tab and an escaped value"
       NoSuchRow(e) => "there's no row with the key {e.key}"
     }
 

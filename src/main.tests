@@ -70,3 +70,20 @@ test "a damaged page is reported, and not read as rows" with scenarios {
       == refusal("the store is damaged: page 2 fails its checksum")
   })
 }
+
+test "a load takes lines in any order, and a scan prints them by key" with scenarios {
+  with_store(() => {
+    expect ebb("load pets", "10\tcat\n-2\t\n9\ttwo\\nlines\r\n10\tdog") == "loaded 4 rows\n"
+    expect ebb("scan pets") == "-2\t\n9\ttwo\\nlines\n10\tdog\n"
+    expect ebb("scan pets --from -1 --to 9") == "9\ttwo\\nlines\n"
+    expect ebb("get pets 9") == "two\nlines\n"
+  })
+}
+
+test "a load with a bad line puts no rows" with scenarios {
+  with_store(() => {
+    expect run_command("db load pets", input: "1\tcat\n2 dog\n")
+      == refusal("line 2 isn't a key, a tab and an escaped value")
+    expect ebb("scan pets") == ""
+  })
+}

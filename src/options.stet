@@ -6,17 +6,24 @@ import ./layout { PageSize }
 pub data Options { store: cli.File, command: Command }
 
 pub type Command =
-  | init(Init)                                             // make an empty store
-  | create(table: TableName)                               // add a table
-  | drop(table: TableName)                                 // remove a table and its rows
-  | tables                                                 // list the tables
-  | put(table: TableName, key: Int, value: Text)           // add or replace a row
-  | get(table: TableName, key: Int)                        // print a row's value
-  | delete(table: TableName, keys: KeyList)                // delete the rows with these keys
+  | init(Init)  // make an empty store
+  | create(table: TableName)  // add a table
+  | drop(table: TableName)  // remove a table and its rows
+  | tables  // list the tables
+  | put(table: TableName, key: Int, value: Text)  // add or replace a row
+  | get(table: TableName, key: Int)  // print a row's value
+  | load(table: TableName)  // put a row for each KEY<tab>VALUE line of input
+  | scan(table: TableName, Scan)  // print rows in that form
+  | delete(table: TableName, keys: KeyList)  // delete the rows with these keys
   | delete_range(table: TableName, first: Int, last: Int)  // delete the rows from FIRST to LAST
 
 pub data Init {
   page_size: PageSize = 4096,  // the size of a page in bytes
+}
+
+pub data Scan {
+  from: Int?,  // the lowest key to print
+  to: Int?,    // the highest key to print
 }
 
 pub type TableName = Text where is_table_name(it), "can't be empty or have control characters"

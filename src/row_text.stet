@@ -1,0 +1,63 @@
+// Rows as lines of text: a key, a tab and a value. In a value, `\\`, `\n` and `\r` stand for a
+// backslash, a line feed and a carriage return, and every other byte stands for itself.
+
+const needs_escape = ascii_set("\\\n\r")
+
+pub data InvalidLine { number: Int }
+pub data TextRow { key: Int, value: List<u8> }
+
+// Adds a row's line to `out`, without a line ending.
+pub fn put_row(edit out: List<u8>, key: Int, value: [u8]) {
+  out.extend("{key}\t")
+  var rest = value
+  while rest.find_in(needs_escape) is some(at) {
+    out.extend(rest[..at])
+    out.push('\\')
+    out.push(match rest[at] {
+      '\n' => 'n'
+      '\r' => 'r'
+      else => '\\'
+    })
+
+    rest = rest[at + 1..]
+  }
+
+  out.extend(rest)
+}
+
+pub fn parse_row(line: [u8]) -> TextRow? {
+  (key, value) = line.cut('\t')
+  TextRow { key: try key.to_int(), value: try unescape(try value) }
+}
+
+fn unescape(text: [u8]) -> List<u8>? {
+  var value = List<u8>(), rest = text
+  while rest.find('\\') is some(at) {
+    value.extend(rest[..at])
+    value.push(match try rest.get(at + 1) {
+      'n' => '\n'
+      'r' => '\r'
+      '\\' => '\\'
+      else => return none
+    })
+
+    rest = rest[at + 2..]
+  }
+
+  value.extend(rest)
+  value
+}
+
+test "any row makes one line, which reads back the same" (
+  key: Int,
+  start: List<u8>,
+  end: List<u8>,
+) {
+  value = concat([start, each("", "\\n\n\r\t\\"), end])
+  var line = List<u8>()
+  put_row(edit line, key, value)
+  expect not line.has('\n') and not line.has('\r')
+  expect parse_row(line) == TextRow { key, value }
+}
+
+expect parse_row(each("", "1", "x\ta", "9223372036854775808\ta", "1\ta\\", "1\t\\x")) is none
