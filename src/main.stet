@@ -5,6 +5,7 @@
 import cli
 import io
 import system
+import ./audit
 import ./data_file { OpenError }
 import ./options { Command, Options, Scan }
 import ./page { Damaged }
@@ -29,6 +30,11 @@ fn run(store: Path, command: Command) {
       delete(store, name, keys.sorted().map(key => KeyRange { first: key, last: key }))
     }
     :delete_range(name, first, last) => delete(store, name, [KeyRange { first, last }])
+    :stats => print_stats(store)
+    :check => {
+      reading(store, audit.verify)
+      Console.print("ok")
+    }
   }
 }
 
@@ -80,6 +86,14 @@ fn delete(store: Path, name: Str, ranges: [KeyRange]) {
   })
 
   Console.print("deleted {count.with_noun("row", "rows")}")
+}
+
+fn print_stats(store: Path) {
+  (header, file_size) = reading(store, pager => (pager.header(), pager.file_size()))
+  Console.print("file bytes: {file_size}")
+  Console.print("page bytes: {header.page_size}")
+  Console.print("pages: {header.space.page_count}")
+  Console.print("free pages: {header.space.free_count}")
 }
 
 fn print_line(bytes: [u8]) {

@@ -87,3 +87,13 @@ test "a load with a bad line puts no rows" with scenarios {
     expect ebb("scan pets") == ""
   })
 }
+
+test "a deletion frees pages, and leaves the file as large as it was" with scenarios {
+  with_store(() => {
+    _ = ebb("put pets 1 {"x".repeat(1000)}")
+    expect ebb("stats") == "file bytes: 1664\npage bytes: 128\npages: 13\nfree pages: 0\n"
+    _ = ebb("delete pets 1")
+    expect ebb("stats") == "file bytes: 1664\npage bytes: 128\npages: 13\nfree pages: 9\n"
+    expect ebb("check") == "ok\n"
+  })
+}

@@ -16,6 +16,8 @@ pub type Command =
   | scan(table: TableName, Scan)  // print rows in that form
   | delete(table: TableName, keys: KeyList)  // delete the rows with these keys
   | delete_range(table: TableName, first: Int, last: Int)  // delete the rows from FIRST to LAST
+  | stats  // print the file's size, and how much is free
+  | check  // verify every page in use, and the pointer map
 
 pub data Init {
   page_size: PageSize = 4096,  // the size of a page in bytes

@@ -4,7 +4,7 @@ import ./page { Overflow, Value, damaged }
 import ./page_format
 import ./pager { Pager }
 
-const not_overflow = "should be part of a long value"
+pub const not_overflow = "should be part of a long value"
 
 pub fn save(edit pager: Pager, bytes: [u8]) -> Value {
   if bytes.size <= page_format.max_short_value(pager.page_size) { return :short(bytes) }
