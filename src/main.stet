@@ -11,6 +11,7 @@ import ./options { Command, Options, Scan }
 import ./page { Damaged }
 import ./pager { StoreFull, changing, reading }
 import ./row_text { InvalidLine, TextRow }
+import ./shrink
 import ./tables { TableError }
 import ./tree { KeyRange }
 
@@ -30,6 +31,7 @@ fn run(store: Path, command: Command) {
       delete(store, name, keys.sorted().map(key => KeyRange { first: key, last: key }))
     }
     :delete_range(name, first, last) => delete(store, name, [KeyRange { first, last }])
+    :shrink(plan) => Console.print(shrink.step(store, plan.pages).summary())
     :stats => print_stats(store)
     :check => {
       reading(store, audit.verify)

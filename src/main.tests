@@ -97,3 +97,16 @@ test "a deletion frees pages, and leaves the file as large as it was" with scena
     expect ebb("check") == "ok\n"
   })
 }
+
+test "a shrink reports the pages that it moved and the bytes that it returned" with scenarios {
+  with_store(() => {
+    _ = ebb("load pets", "1\t{"x".repeat(1000)}\n2\t{"y".repeat(300)}\n3\t{"z".repeat(100)}\n")
+    _ = ebb("delete pets 1 3")  // This leaves 9 free pages, 3 in use and 1 free.
+    expect ebb("shrink --pages 0") == "moved 0 pages, returned 128 bytes, 9 free pages left\n"
+    expect ebb("shrink --pages 1") == "moved 1 page, returned 128 bytes, 8 free pages left\n"
+    expect ebb("shrink") == "moved 2 pages, returned 1024 bytes, 0 free pages left\n"
+    expect ebb("shrink") == "moved 0 pages, returned 0 bytes, 0 free pages left\n"
+    expect ebb("scan pets") == "2\t{"y".repeat(300)}\n"
+    expect data_bytes().size == 7 * 128 and ebb("check") == "ok\n"
+  })
+}

@@ -16,6 +16,7 @@ pub type Command =
   | scan(table: TableName, Scan)  // print rows in that form
   | delete(table: TableName, keys: KeyList)  // delete the rows with these keys
   | delete_range(table: TableName, first: Int, last: Int)  // delete the rows from FIRST to LAST
+  | shrink(Shrink)  // move pages into holes, and cut the file
   | stats  // print the file's size, and how much is free
   | check  // verify every page in use, and the pointer map
 
@@ -26,6 +27,10 @@ pub data Init {
 pub data Scan {
   from: Int?,  // the lowest key to print
   to: Int?,    // the highest key to print
+}
+
+pub data Shrink {
+  pages: Size = 1000,  // the most pages to move in a step
 }
 
 pub type TableName = Text where is_table_name(it), "can't be empty or have control characters"

@@ -56,3 +56,32 @@ pub fn Page.pointers(self) -> List<PageId> {
     :map(_) | :blank => []
   }
 }
+
+// Returns this page as it has to be once page `from` has moved to `to`.
+pub fn Page.repointed(self, from: PageId, to: PageId) -> Page {
+  match self {
+    :header(header) =>
+      :header(Header { ..header, first_table: header.first_table.map(id => moved(id, from, to)) })
+    :table(entry) => :table(Table {
+      name: entry.name.repointed(from, to),
+      root: moved(entry.root, from, to),
+      next: entry.next.map(id => moved(id, from, to)),
+    })
+    :branch(branch) => :branch(Branch {
+      keys: branch.keys,
+      children: branch.children.map(id => moved(id, from, to)),
+    })
+    :leaf(rows) => :leaf(rows.map(row => Row { ..row, value: row.value.repointed(from, to) }))
+    :overflow(piece) =>
+      :overflow(Overflow { bytes: piece.bytes, next: piece.next.map(id => moved(id, from, to)) })
+    :map(_) | :blank => self
+  }
+}
+
+fn Value.repointed(self, from: PageId, to: PageId) -> Value {
+  if self is :long(first) { :long(moved(first, from, to)) } else { self }
+}
+
+fn moved(id: PageId, from: PageId, to: PageId) -> PageId {
+  if id == from { to } else { id }
+}

@@ -10,6 +10,8 @@ import ./page { Header, Page, Space, damaged }
 
 pub const default_cache_bytes = 16 << 20
 
+const too_few_holes = "counts more free pages than the map has"
+
 // The file has as many pages as can be numbered.
 pub data StoreFull {}
 
@@ -120,6 +122,55 @@ pub fn Pager.remove(edit self, id: PageId) -> Page {
   page
 }
 
+// Moves a page that's in use to an earlier hole, and repairs the one pointer to it. Taking the
+// lowest hole means that a shrink never moves a page twice.
+pub fn Pager.move_to_lowest_hole(edit self, from: PageId) {
+  owner = @verified_owner(from)
+  page = @remove(from)
+  to = @add(page)  // The entries of the pages that it points to follow at the next `update_map`.
+  if to >= from { fail damaged(header_page, too_few_holes) }
+
+  // Unlike `change`, this doesn't have all of the owner's other pointers mapped again.
+  @make_dirty(owner)
+  @dirty[owner] = @dirty[owner].repointed(from, to)
+  @set_owner(to, owner)
+}
+
+// Returns a page's owner from the map, after making sure that it's in use and has the pointer.
+fn Pager.verified_owner(edit self, id: PageId) -> PageId {
+  @update_map()
+  if @recorded_owner(id) is some(owner) and owner != id {
+    is_in_use = owner == header_page or @recorded_owner(owner) is not none
+    if is_in_use and @look(owner, page => page.pointers().has(id)) { return owner }
+  }
+
+  fail damaged(id, "isn't pointed to by the page that the map says")
+}
+
+// Drops the free pages at the end of the store, and any page of the map that's left with no page
+// after it. The file is cut when the change is committed.
+pub fn Pager.drop_unused_end(edit self) {
+  while @space.page_count > 1 {
+    id: PageId = @space.page_count - 1
+    if layout.is_movable(@page_size, id) {
+      if @recorded_owner(id) is not none { return }
+      if @space.free_count == 0 { fail damaged(id, "is free in the map, but isn't counted") }
+      @space.free_count -= 1
+    }
+
+    @drop_last_page(id)
+  }
+}
+
+fn Pager.drop_last_page(edit self, id: PageId) {
+  require id == @space.page_count - 1
+
+  @clean.swap_remove(id)
+  @dirty.swap_remove(id)
+  @space.page_count = id
+  @space.search_from = min(@space.search_from, id)
+}
+
 // Empties the cache if it's full. Call this only when every page fits its size and no pointer is
 // stale, as between one row and the next.
 pub fn Pager.make_room(edit self) {
@@ -145,7 +196,7 @@ fn Pager.search_for_hole(edit self) -> PageId {
     }
   }
 
-  fail damaged(header_page, "counts more free pages than the map has")
+  fail damaged(header_page, too_few_holes)
 }
 
 // Adds a movable page to a file that has no holes, after a new page of the map if one is due.

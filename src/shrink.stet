@@ -1,0 +1,37 @@
+// Gives disk space back, by moving the last pages into earlier holes and cutting the file.
+import ./pager { Pager, changing, default_cache_bytes }
+
+// Shrinking has finished when `free_pages` is 0.
+pub data Report { pages_moved: Int, bytes_returned: Int, free_pages: Int }
+
+pub fn Report.summary(self) -> Text {
+  moved = @pages_moved.with_noun("page", "pages")
+  left = @free_pages.with_noun("free page", "free pages")
+  "moved {moved}, returned {@bytes_returned} bytes, {left} left"
+}
+
+// Takes one step, which is one transaction. Free pages at the end are cut off without being moved,
+// so they don't count toward the limit.
+pub fn step(store: Path, max_moves: Size, cache_bytes: Size = default_cache_bytes) -> Report {
+  var pages_moved = 0, free_pages = 0
+  bytes_returned = changing(store, cache_bytes, (edit pager) => {
+    pages_moved = compact(edit pager, max_moves)
+    free_pages = pager.space.free_count
+  })
+
+  Report { pages_moved, bytes_returned, free_pages }
+}
+
+// Returns how many pages it moved.
+fn compact(edit pager: Pager, max_moves: Size) -> Size {
+  var moves: Size = 0
+  pager.drop_unused_end()
+  while moves < max_moves and pager.space.free_count > 0 {
+    pager.move_to_lowest_hole(pager.space.page_count - 1)
+    moves += 1
+    pager.drop_unused_end()
+    pager.make_room()
+  }
+
+  moves
+}

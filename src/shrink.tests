@@ -1,0 +1,77 @@
+import io
+import system { FakeDisk }
+import ./audit
+import ./data_file
+import ./layout { PageId }
+import ./page { Damaged }
+import ./page_format
+import ./pager { reading }
+import ./tables
+import ./tree
+
+with Fs, Disk, FileInfo, FileControl = FakeDisk.new()
+
+const kept_names: List<Text> = ["short", "long".repeat(60)]
+
+fn value_of(key: Int) -> List<u8> { List.filled(key * 7, u8(key)) }
+
+// Every kind of page and pointer comes after a hole that has room for them all.
+fn create_with_a_large_hole() {
+  data_file.create("db", 128)
+  changing("db", (edit pager) => {
+    tables.create(edit pager, "hole")
+    tree.put(edit pager, tables.root_of(pager, "hole"), 0, "x".repeat(30_000))
+    for name in kept_names {
+      tables.create(edit pager, name)
+      for key in 0..40 {
+        tree.put(edit pager, tables.root_of(pager, name), key, value_of(key))
+      }
+    }
+  })
+
+  changing("db", (edit pager) => tables.drop(edit pager, "hole"))
+}
+
+fn file_size() -> Int { Fs.files["db/data"].size }
+
+test "every row reads the same after each move, of every kind of page" {
+  create_with_a_large_hole()
+  loop {
+    before = file_size()
+    report = step("db", 1)
+    expect report.pages_moved == 1 and report.bytes_returned == before - file_size()
+    reading("db", pager => {
+      audit.verify(pager)
+      for name in kept_names {
+        var rows = List<(Int, List<u8>)>()
+        root = tables.root_of(pager, name)
+        tree.scan(pager, root, tree.KeyRange {}, (key, value) => rows.push((key, copy value)))
+        expect rows == List.filled_by(40, key => (Int(key), value_of(key)))
+      }
+    })
+
+    if report.free_pages == 0 { break }
+  }
+}
+
+test "a store with no tables shrinks to its header" {
+  create_with_a_large_hole()
+  changing("db", (edit pager) => for name in kept_names { tables.drop(edit pager, name) })
+  before = file_size()
+  expect step("db", 0) == Report { pages_moved: 0, bytes_returned: before - 128, free_pages: 0 }
+  changing("db", (edit pager) => tables.create(edit pager, "again"))
+  reading("db", audit.verify)
+}
+
+test "a step refuses a map that's wrong about the last page, and changes nothing" {
+  create_with_a_large_hole()
+  wrong_owner: PageId = each(0, 5, 100_000)
+  slot = layout.map_slot(128, file_size() / 128 - 1)
+  var page = reading("db", pager => pager.fetch(slot.page))
+  if edit page is :map(owners) { owners[slot.index] = wrong_owner }
+  io.open_to_write("db/data").write_at(slot.page * 128, page_format.encode(page, slot.page, 128))
+
+  before = io.read("db/data")
+  expect step("db", 10) fails Damaged { .. }
+  expect io.read("db/data") == before
+}
