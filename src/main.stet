@@ -5,9 +5,10 @@
 import cli
 import io
 import system
+import tasks
 import ./audit
 import ./data_file { OpenError }
-import ./options { Command, Options, Scan }
+import ./options { Command, Options, Scan, Shrink }
 import ./page { Damaged }
 import ./pager { StoreFull, changing, reading }
 import ./row_text { InvalidLine, TextRow }
@@ -31,7 +32,7 @@ fn run(store: Path, command: Command) {
       delete(store, name, keys.sorted().map(key => KeyRange { first: key, last: key }))
     }
     :delete_range(name, first, last) => delete(store, name, [KeyRange { first, last }])
-    :shrink(plan) => Console.print(shrink.step(store, plan.pages).summary())
+    :shrink(plan) => run_shrink(store, plan)
     :stats => print_stats(store)
     :check => {
       reading(store, audit.verify)
@@ -88,6 +89,24 @@ fn delete(store: Path, name: Str, ranges: [KeyRange]) {
   })
 
   Console.print("deleted {count.with_noun("row", "rows")}")
+}
+
+fn run_shrink(store: Path, plan: Shrink) {
+  var total = report_step(store, plan.pages)
+  if not plan.all { return }
+  while total.free_pages > 0 {
+    // The lock isn't handed over in order, so without a pause we'd nearly always get it back.
+    if tasks.sleep(plan.pause) is not :woke { fail io.error(store, :canceled) }
+    total = total.followed_by(report_step(store, plan.pages))
+  }
+
+  Console.print("in all: {total.summary()}")
+}
+
+fn report_step(store: Path, max_moves: Size) -> shrink.Report {
+  report = shrink.step(store, max_moves)
+  Console.print(report.summary())
+  report
 }
 
 fn print_stats(store: Path) {

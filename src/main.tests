@@ -1,5 +1,7 @@
 // These tests run the real main on a simulated machine.
-import server/scenarios { CommandResult, read_file_bytes, run_command, write_file }
+import server/scenarios {
+  CommandResult, check_concurrent, read_file_bytes, run_command, start_command, write_file,
+}
 
 // Runs a command that has to succeed on the store db, and returns what it prints.
 fn ebb(arguments: Str, input: [u8] = []) -> Text {
@@ -109,4 +111,56 @@ test "a shrink reports the pages that it moved and the bytes that it returned" w
     expect ebb("scan pets") == "2\t{"y".repeat(300)}\n"
     expect data_bytes().size == 7 * 128 and ebb("check") == "ok\n"
   })
+}
+
+// Some of these values are short, and some take one page of their own or two.
+fn sample_rows(first: Int, end: Int) -> Text {
+  var lines = ""
+  for key in first..end { lines.add("{key}\t{"{key % 10}".repeat(key % 4 * 45)}\n") }
+  lines
+}
+
+// Runs a scene with rows 40 to 59 at the end of a file that's mostly holes.
+fn with_holes(scene: fn()) {
+  with_store(() => {
+    _ = ebb("load pets", sample_rows(0, 60))
+    _ = ebb("delete-range pets 0 39")
+    scene()
+  })
+}
+
+test "shrink --all takes steps until no free page remains" with scenarios {
+  with_holes(() => {
+    size_before = data_bytes().size
+    output = ebb("shrink --all --pages 4")
+    lines = output.lines()
+    moves = lines[..lines.size - 1].filter_map(line => line.words().get(1)?.to_int())
+    returned = size_before - data_bytes().size
+    expect moves.size > 2 and moves.all(count => count <= 4)
+    expect lines[lines.size - 1]
+      == "in all: moved {moves.sum()} pages, returned {returned} bytes, 0 free pages left"
+    expect ebb("scan pets") == sample_rows(40, 60) and ebb("check") == "ok\n"
+    expect run_command("db shrink --all --pages 0").exit_code == 2
+  })
+}
+
+test "other commands go on between the steps of a shrink" with scenarios {
+  with_holes(() => {
+    shrinking = start_command("db shrink --all --pages 1 --pause 1s")
+    for key in 60..65 {
+      scenarios.wait(1500ms)
+      _ = ebb("load pets", sample_rows(key, key + 1))
+      _ = ebb("delete pets {key - 20}")
+      expect ebb("scan pets") == sample_rows(key - 19, key + 1) and shrinking.exit_code() is none
+    }
+
+    expect shrinking.wait_for_exit(5m) == 0 and ebb("stats").ends_with("free pages: 0\n")
+    expect ebb("scan pets") == sample_rows(45, 65) and ebb("check") == "ok\n"
+  })
+}
+
+test "a command that runs beside a shrink acts as if they took turns" with scenarios {
+  other = each("db shrink --pages 3", "db put pets 7 cat", "db delete pets 59", "db scan pets")
+  (first, second) = if each(false, true) { ("db shrink", other) } else { (other, "db shrink") }
+  with_holes(() => check_concurrent(first, second, reads: ["db scan pets", "db check", "db stats"]))
 }

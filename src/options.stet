@@ -30,8 +30,10 @@ pub data Scan {
 }
 
 pub data Shrink {
-  pages: Size = 1000,  // the most pages to move in a step
-}
+  pages: Size = 1000,      // the most pages to move in a step
+  all: Bool,               // take steps until no free page remains
+  pause: Duration = 10ms,  // how long other commands get between steps
+} where pages > 0 or not all, "--all would never finish with --pages 0"
 
 pub type TableName = Text where is_table_name(it), "can't be empty or have control characters"
 pub type KeyList = List<Int> where it.size > 0

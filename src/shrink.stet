@@ -10,6 +10,14 @@ pub fn Report.summary(self) -> Text {
   "moved {moved}, returned {@bytes_returned} bytes, {left} left"
 }
 
+pub fn Report.followed_by(self, next: Report) -> Report {
+  Report {
+    pages_moved: @pages_moved + next.pages_moved,
+    bytes_returned: @bytes_returned + next.bytes_returned,
+    free_pages: next.free_pages,
+  }
+}
+
 // Takes one step, which is one transaction. Free pages at the end are cut off without being moved,
 // so they don't count toward the limit.
 pub fn step(store: Path, max_moves: Size, cache_bytes: Size = default_cache_bytes) -> Report {
