@@ -152,15 +152,16 @@ pub fn DataFile.commit(edit self, take pages: Map<PageId, Page>, header: Header)
   // This is needed even with no journal. An earlier run may have removed its own and been killed
   // before that was on the disk, and a power cut would then undo a change that we've built on.
   io.remove(journal_path(@folder))
+  @cut_to(header.space.page_count * header.page_size)
+}
 
-  kept_bytes = header.space.page_count * header.page_size
-  spare_bytes = @file.size() - kept_bytes
-  if spare_bytes > 0 {
-    @file.resize(kept_bytes)
-    @file.sync()
-  }
-
-  Size.of(spare_bytes) else fail damaged(header.space.page_count - 1, "has been cut off")
+// This cuts and syncs even a file that has the right size, since an earlier run may have been
+// killed between the two.
+fn DataFile.cut_to(self, size: Size) -> Size {
+  spare_bytes = Size.of(@file.size() - size) else fail @file.error(:changed)
+  @file.resize(size)
+  @file.sync()
+  spare_bytes
 }
 
 // Undoes whatever has been written since the last commit.

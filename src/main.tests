@@ -1,6 +1,7 @@
 // These tests run the real main on a simulated machine.
 import server/scenarios {
-  CommandResult, check_concurrent, read_file_bytes, run_command, start_command, write_file,
+  CommandResult, check_all_or_nothing, check_concurrent, read_file_bytes, run_command,
+  start_command, write_file,
 }
 
 // Runs a command that has to succeed on the store db, and returns what it prints.
@@ -237,5 +238,44 @@ test "the store agrees with a plain Map after every command" (actions: Actions) 
     expect_store_matches(model)
     size = data_bytes().size
     expect numbers_in(ebb("stats")) == [size, 128, size / 128, 0]
+  })
+}
+
+test "whatever fails, a command is done in full or not at all" with scenarios {
+  command = each("db shrink", "db load pets", "db delete-range pets 42 55", "db drop pets")
+  reads: List<Text> = ["db tables", "db scan pets", "db check"]
+  with_holes(() => check_all_or_nothing(command, input: sample_rows(55, 105), reads: reads))
+}
+
+test "whatever fails, init makes a whole store or none" with scenarios {
+  scenarios.run(main, autostart: false, () => check_all_or_nothing("db init", reads: ["db check"]))
+}
+
+fn expect_next_shrink_finishes() {
+  expect ebb("scan pets") == sample_rows(40, 60) and ebb("check") == "ok\n"
+
+  size_before = data_bytes().size
+  report = ebb("shrink")
+  scenarios.power_loss()
+  size = data_bytes().size
+  expect report.ends_with("returned {size_before - size} bytes, 0 free pages left\n")
+  expect numbers_in(ebb("stats")) == [size, 128, size / 128, 0]
+  expect ebb("scan pets") == sample_rows(40, 60) and ebb("check") == "ok\n"
+}
+
+test "whatever stops a shrink, the rows are the same and the next one finishes" with scenarios {
+  with_holes(() => {
+    simulate(() => { _ = run_command("db shrink --all --pages 15") })
+    expect_next_shrink_finishes()
+  })
+}
+
+test "a cut that was killed before its sync is made to last by the next shrink" with scenarios {
+  with_holes(() => {
+    simulate(replay: "crash(Disk.sync_yielding, 10)", () => {
+      _ = run_command("db shrink --all --pages 15")
+    })
+
+    expect_next_shrink_finishes()
   })
 }

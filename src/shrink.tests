@@ -34,22 +34,25 @@ fn create_with_a_large_hole() {
 
 fn file_size() -> Int { Fs.files["db/data"].size }
 
+fn expect_intact() {
+  reading("db", pager => {
+    audit.verify(pager)
+    for name in kept_names {
+      var rows = List<(Int, List<u8>)>()
+      root = tables.root_of(pager, name)
+      tree.scan(pager, root, tree.KeyRange {}, (key, value) => rows.push((key, copy value)))
+      expect rows == List.filled_by(40, key => (Int(key), value_of(key)))
+    }
+  })
+}
+
 test "every row reads the same after each move, of every kind of page" {
   create_with_a_large_hole()
   loop {
     before = file_size()
     report = step("db", 1)
     expect report.pages_moved == 1 and report.bytes_returned == before - file_size()
-    reading("db", pager => {
-      audit.verify(pager)
-      for name in kept_names {
-        var rows = List<(Int, List<u8>)>()
-        root = tables.root_of(pager, name)
-        tree.scan(pager, root, tree.KeyRange {}, (key, value) => rows.push((key, copy value)))
-        expect rows == List.filled_by(40, key => (Int(key), value_of(key)))
-      }
-    })
-
+    expect_intact()
     if report.free_pages == 0 { break }
   }
 }
@@ -74,4 +77,54 @@ test "a step refuses a map that's wrong about the last page, and changes nothing
   before = io.read("db/data")
   expect step("db", 10) fails Damaged { .. }
   expect io.read("db/data") == before
+}
+
+// With no cache, the step writes to the journal and the data after every move.
+fn try_uncached_step() {
+  _ = step("db", 3, cache_bytes: 0) catch io.Error(_) {}
+}
+
+test "a power cut during a step, and another during its recovery, lose nothing" {
+  create_with_a_large_hole()
+  Disk.garbles_torn_writes = true
+  seed = each(0..6)
+  Disk.power_loss_after = each(0..36)
+  try_uncached_step()
+  Disk.restart(seed)
+
+  Disk.power_loss_after = seed + 1
+  try_uncached_step()
+  Disk.restart(seed + 1)
+  expect_intact()
+}
+
+test "a disk error during a step, and a power cut during the next, lose nothing" {
+  create_with_a_large_hole()
+  Fs.failing_changes = [each(0..36)]
+  try_uncached_step()
+  Fs.failing_changes = []
+  expect_intact()
+
+  Disk.power_loss_after = each(1, 2, 4)
+  _ = step("db", 0) catch io.Error(_) {}
+  Disk.restart(each(0..3))
+  expect_intact()
+}
+
+test "those faults reach every change that the step makes" {
+  create_with_a_large_hole()
+  before = Fs.changes_tried
+  try_uncached_step()
+  expect 20 < Fs.changes_tried - before < 36
+}
+
+test "a small step needs only a few pages of room on a full disk" {
+  create_with_a_large_hole()
+  Fs.free_bytes = 0
+  expect step("db", 1) fails io.Error { reason: :full, .. }
+  expect_intact()
+
+  Fs.free_bytes = 8 * 128
+  expect step("db", 1).bytes_returned > 0
+  expect_intact()
 }
