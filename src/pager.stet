@@ -69,7 +69,8 @@ pub fn Pager.file_size(self) -> Size { @file.size() }
 
 // Careful: its `space` is from the last commit. The pager's own is up to date.
 pub fn Pager.header(self) -> Header {
-  if @dirty.get(header_page) is some(:header(header)) { header } else { @file.committed }
+  :header(header) = @fetch(header_page) else panic("page 0 is always read as a header")
+  header
 }
 
 // Returns a copy of a page, and doesn't cache it. This suits a page that's read only once.

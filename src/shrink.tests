@@ -1,4 +1,5 @@
 import io
+import random
 import system { FakeDisk }
 import ./audit
 import ./data_file
@@ -127,4 +128,62 @@ test "a small step needs only a few pages of room on a full disk" {
   Fs.free_bytes = 8 * 128
   expect step("db", 1).bytes_returned > 0
   expect_intact()
+}
+
+type Model = Map<Text, Map<Int, List<u8>>>
+type GiveUp {}
+
+fn change_at_random(edit pager: Pager, edit model: Model, edit rng: random.Rng) {
+  name = "table {rng.below(3)}"
+  edit rows = model.get_or_insert_by(name, () => {
+    tables.create(edit pager, name)
+    Map()
+  })
+
+  first = rng.below(150)
+  last = first + rng.below(50)
+  match rng.below(10) {
+    0 => {
+      tables.drop(edit pager, name)
+      model.swap_remove(name)
+    }
+    1..=2 => { _ = compact(edit pager, rng.below(30)) }
+    3..=5 => {
+      _ = tree.delete(edit pager, tables.root_of(pager, name), tree.KeyRange { first, last })
+      rows.retain((key, _) => not (first <= key <= last))
+    }
+    else => for key in first..=last {
+      rows[key] = List.filled(rng.below(130), u8(rng.below(256)))
+      tree.put(edit pager, tables.root_of(pager, name), key, rows[key])
+    }
+  }
+}
+
+fn read_model(pager: Pager) -> Model {
+  Map.of(tables.names(pager), bytes => {
+    name = bytes.utf8_lossy()
+    var rows = Map<Int, List<u8>>()
+    tree.scan(pager, tables.root_of(pager, name), tree.KeyRange {}, (key, row) => rows[key] = row)
+    (name, rows)
+  })
+}
+
+// Returns the model as it is after a transaction of several changes, or gives up before the commit.
+fn commit_at_random(take model: Model, edit rng: random.Rng) -> Model {
+  changing("db", cache_bytes: 128 * rng.below(12), (edit pager) => {
+    for _ in 0..4 { change_at_random(edit pager, edit model, edit rng) }
+    if rng.below(4) == 0 { fail GiveUp {} }
+  })
+
+  model
+}
+
+test "any mix of changes commits or rolls back as one, whatever the cache holds" (seed: u64) {
+  data_file.create("db", 128)
+  var rng = random.new(seed), model: Model = Map()
+  for _ in 0..8 {
+    model = commit_at_random(model, edit rng) catch GiveUp(_) { model }
+    reading("db", audit.verify)
+    expect reading("db", read_model) == model
+  }
 }

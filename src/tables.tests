@@ -19,10 +19,10 @@ fn create_samples() {
   )
 }
 
-test "dropping any one table leaves the others" {
+test "dropping any one table leaves the others, even if the cache is emptied on the way" {
   create_samples()
   dropped = sample_names[each(0..3)]
-  changing("db", (edit pager) => drop(edit pager, dropped))
+  changing("db", cache_bytes: each(0, 1 << 20), (edit pager) => drop(edit pager, dropped))
   reading("db", pager => {
     kept = sample_names.filter(name => name != dropped)
     expect names(pager) == kept.map(name => copy name.bytes)
