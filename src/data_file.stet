@@ -100,6 +100,8 @@ pub fn DataFile.skip_journal_for(edit self, id: PageId) { @expendable.add(id) }
 
 // Writes pages as part of the change. They can be read back, but only last once it's committed.
 pub fn DataFile.write(edit self, pages: Map<PageId, Page>) {
+  claim before io.File.write_at(_, _, _) { Journal.save returned _ }
+
   ids = pages.keys().sorted()
   @save_originals(ids)
 
@@ -139,6 +141,14 @@ fn DataFile.started_journal(edit self) -> edit Journal fails io.Error {
 // Writes the last of the change's pages and its header, and makes the change last. Returns how many
 // bytes were cut from the file, which includes any that an earlier run was killed too soon to cut.
 pub fn DataFile.commit(edit self, take pages: Map<PageId, Page>, header: Header) -> Size {
+  claim before io.remove(_, _) {
+    after DataFile.write(_, _) returned _ { io.File.sync returned _ }
+  }
+
+  claim before io.File.resize(_, size) {
+    io.remove returned _ and size == header.space.page_count * header.page_size
+  }
+
   if @journal is not none or not pages.is_empty() or header != @committed {
     stamped = Header { ..header, stamp: @started_journal().origin.new_stamp }
     pages[header_page] = :header(stamped)
@@ -170,6 +180,10 @@ pub fn DataFile.roll_back(self) { recover(@folder) }
 // Undoes the change in the journal, if there is one. If this is interrupted, it can be run again.
 // It opens both files anew, since a handle is of no use once a sync through it has failed.
 fn recover(folder: Path) {
+  claim before io.remove(_, _) {
+    after io.File.write_at(_, _, _) returned _ { io.File.sync returned _ }
+  }
+
   if not io.exists(journal_path(folder)) { return }
   file = io.open_to_write(data_path(folder), create: false)
   if Journal.open(journal_path(folder)) is some(journal) {

@@ -35,6 +35,8 @@ pub fn put_row(edit rows: List<Row>, take row: Row) -> Row? {
 // Moves the upper part out of an overfull node. After an append, a leaf gives up only its new row,
 // so that a table that's loaded in order has full leaves.
 pub fn split(edit page: Page, is_append: Bool) -> Split {
+  claim is_split_into(old page, page, result.separator, result.upper)
+
   match edit page {
     :leaf(rows) => {
       upper = rows.split_off(if is_append { rows.size - 1 } else { middle(rows) })
@@ -63,6 +65,8 @@ fn middle(rows: [Row]) -> Size {
 
 // Undoes a split, which may leave the node overfull. Returns false if the two aren't of one kind.
 pub fn join(edit page: Page, separator: Int, take upper: Page) -> Bool {
+  claim if result { is_split_into(page, old page, separator, old upper) }
+
   match take upper {
     :leaf(upper_rows) => {
       :leaf(rows) = edit page else return false
@@ -86,4 +90,15 @@ pub fn remove_rows(edit rows: List<Row>, first: Int, last: Int) -> List<Row> {
   removed = rows.split_off(rows.partition_point(row => row.key < first))
   rows.append(above)
   removed
+}
+
+// Whether the two parts have all of the whole's rows, or all of its keys and children, in order.
+spec fn is_split_into(whole: Page, lower: Page, separator: Int, upper: Page) -> Bool {
+  match (whole, lower, upper) {
+    (:leaf(rows), :leaf(a), :leaf(b)) => rows == a + b
+    (:branch(branch), :branch(a), :branch(b)) => {
+      branch.keys == a.keys + [separator] + b.keys and branch.children == a.children + b.children
+    }
+    else => false
+  }
 }

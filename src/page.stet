@@ -59,6 +59,14 @@ pub fn Page.pointers(self) -> List<PageId> {
 
 // Returns this page as it has to be once page `from` has moved to `to`.
 pub fn Page.repointed(self, from: PageId, to: PageId) -> Page {
+  claim result.pointers() == @pointers().map(id => if id == from { to } else { id })
+  claim if from != to { not result.pointers().has(from) }
+  claim has_same_data(self, result)
+
+  proof {
+    if self is :leaf(rows) { leaf_pointers_follow(rows, from, to) }
+  }
+
   match self {
     :header(header) =>
       :header(Header { ..header, first_table: header.first_table.map(id => moved(id, from, to)) })
@@ -84,4 +92,29 @@ fn Value.repointed(self, from: PageId, to: PageId) -> Value {
 
 fn moved(id: PageId, from: PageId, to: PageId) -> PageId {
   if id == from { to } else { id }
+}
+
+// Whether two pages have the same keys, bytes and counts, wherever their pointers lead.
+spec fn has_same_data(before: Page, after: Page) -> Bool {
+  match before {
+    :header(a) => after is :header(b) and b == Header { ..a, first_table: b.first_table }
+    :table(a) => after is :table(b) and is_same_value(a.name, b.name)
+    :branch(a) => after is :branch(b) and a.keys == b.keys
+    :leaf(a) => after is :leaf(b) and a.size == b.size and every at in 0..a.size {
+      a[at].key == b[at].key and is_same_value(a[at].value, b[at].value)
+    }
+    :overflow(a) => after is :overflow(b) and a.bytes == b.bytes
+    :map(_) | :blank => after == before
+  }
+}
+
+spec fn is_same_value(a: Value, b: Value) -> Bool { a == b or (a is :long(_) and b is :long(_)) }
+
+proof fn leaf_pointers_follow(rows: [Row], from: PageId, to: PageId) {
+  claim rows
+      .map(row => Row { ..row, value: row.value.repointed(from, to) })
+      .filter_map(row => row.value.pointer())
+    == rows.filter_map(row => row.value.pointer()).map(id => if id == from { to } else { id })
+
+  if not rows.is_empty() { leaf_pointers_follow(rows[..rows.size - 1], from, to) }
 }

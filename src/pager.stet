@@ -151,6 +151,12 @@ fn Pager.verified_owner(edit self, id: PageId) -> PageId {
 // Drops the free pages at the end of the store, and any page of the map that's left with no page
 // after it. The file is cut when the change is committed.
 pub fn Pager.drop_unused_end(edit self) {
+  // Neither the header nor a page that has an owner is ever dropped.
+  claim before Pager.drop_last_page(_, dropped) {
+    layout.is_map_page(old @page_size, dropped)
+      or last Pager.recorded_owner(_, dropped) returned none
+  }
+
   while @space.page_count > 1 {
     id: PageId = @space.page_count - 1
     if layout.is_movable(@page_size, id) {

@@ -32,6 +32,12 @@ pub fn step(store: Path, max_moves: Size, cache_bytes: Size = default_cache_byte
 
 // Returns how many pages it moved.
 fn compact(edit pager: Pager, max_moves: Size) -> Size {
+  claim Pager.move_to_lowest_hole.calls.size <= max_moves
+  claim if succeeds { result == Pager.move_to_lowest_hole.calls.size }
+
+  // It stops short of its limit only when no free page remains.
+  claim if succeeds { result == max_moves or pager.space.free_count == 0 }
+
   var moves: Size = 0
   pager.drop_unused_end()
   while moves < max_moves and pager.space.free_count > 0 {
