@@ -1,7 +1,7 @@
 // ebb STORE COMMAND
 //
-// Each command is one transaction. It exits with 1 if it fails, and with 2 for a wrong command
-// line.
+// Each command, or step of a shrink, is one transaction. It exits with 1 if it fails, and with 2
+// for a wrong command line.
 import cli
 import io
 import system
@@ -65,7 +65,7 @@ fn load(store: Path, name: Str) {
     for row in rows { tree.put(edit pager, root, row.key, row.value) }
   })
 
-  Console.print("loaded {rows.size.with_noun("row", "rows")}")
+  Console.print("loaded {counted(rows.size, "row")}")
 }
 
 fn scan(store: Path, name: Str, bounds: Scan) {
@@ -88,7 +88,7 @@ fn delete(store: Path, name: Str, ranges: [KeyRange]) {
     for range in ranges { count += tree.delete(edit pager, root, range) }
   })
 
-  Console.print("deleted {count.with_noun("row", "rows")}")
+  Console.print("deleted {counted(count, "row")}")
 }
 
 fn run_shrink(store: Path, plan: Shrink) {
@@ -100,13 +100,24 @@ fn run_shrink(store: Path, plan: Shrink) {
     total = total.followed_by(report_step(store, plan.pages))
   }
 
-  Console.print("in all: {total.summary()}")
+  Console.print("in all: {summary(total)}")
 }
 
 fn report_step(store: Path, max_moves: Size) -> shrink.Report {
   report = shrink.step(store, max_moves)
-  Console.print(report.summary())
+  Console.print(summary(report))
   report
+}
+
+fn summary(report: shrink.Report) -> Text {
+  moved = counted(report.pages_moved, "page")
+  left = counted(report.free_pages, "free page")
+  "moved {moved}, returned {report.bytes_returned} bytes, {left} left"
+}
+
+// Unlike `with_noun`, this puts no commas in the number, so that a script can read it.
+fn counted(count: Int, noun: Str) -> Text {
+  if count == 1 { "1 {noun}" } else { "{count} {noun}s" }
 }
 
 fn print_stats(store: Path) {

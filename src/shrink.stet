@@ -4,12 +4,6 @@ import ./pager { Pager, changing, default_cache_bytes }
 // Shrinking has finished when `free_pages` is 0.
 pub data Report { pages_moved: Int, bytes_returned: Int, free_pages: Int }
 
-pub fn Report.summary(self) -> Text {
-  moved = @pages_moved.with_noun("page", "pages")
-  left = @free_pages.with_noun("free page", "free pages")
-  "moved {moved}, returned {@bytes_returned} bytes, {left} left"
-}
-
 pub fn Report.followed_by(self, next: Report) -> Report {
   Report {
     pages_moved: @pages_moved + next.pages_moved,
