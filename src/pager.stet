@@ -89,8 +89,12 @@ pub fn Pager.look<R: Owned, E>(edit self, id: PageId, inspect: fn(Page) -> R fai
 }
 
 pub fn Pager.change<R: Owned, E>(edit self, id: PageId, update: fn(edit Page) -> R fails E) -> R {
-  @make_dirty(id)
-  @unmapped.add(id)
+  if not @unmapped.has(id) {
+    if id != header_page { @check_in_use(id) }
+    @make_dirty(id)
+    @unmapped.add(id)
+  }
+
   update(edit @dirty[id])
 }
 
@@ -109,10 +113,7 @@ pub fn Pager.add(edit self, take page: Page) -> PageId {
 
 // Frees a page, and returns what it held.
 pub fn Pager.remove(edit self, id: PageId) -> Page {
-  if @recorded_owner(id) is none {
-    fail damaged(id, "is in use, but the map says that it's free")
-  }
-
+  @check_in_use(id)
   page = @dirty.swap_remove(id) else @clean.swap_remove(id) else @fetch(id)
   if id >= @file.committed.space.page_count { @dirty[id] = :blank }
   @unmapped.swap_remove(id)
@@ -221,6 +222,12 @@ fn Pager.grow(edit self) -> PageId {
 fn Pager.update_map(edit self) {
   for id in replace(edit @unmapped, Set()) {
     for target in @dirty[id].pointers() { @set_owner(target, id) }
+  }
+}
+
+fn Pager.check_in_use(edit self, id: PageId) {
+  if @recorded_owner(id) is none {
+    fail damaged(id, "is in use, but the map says that it's free")
   }
 }
 

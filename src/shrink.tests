@@ -187,3 +187,44 @@ test "any mix of changes commits or rolls back as one, whatever the cache holds"
     expect reading("db", read_model) == model
   }
 }
+
+fn use_tampered_store(seed: u64) {
+  create_with_a_large_hole()
+  _ = step("db", 1000)
+  var rng = random.new(seed)
+  page_count = file_size() / 128
+  id = rng.below(page_count)
+  page = reading("db", pager => pager.fetch(id))
+  pointers = page.pointers()
+  tampered = if rng.choice(pointers) is some(target) {
+    page.repointed(target, rng.below(page_count + 1))
+  } else {
+    reading("db", pager => pager.fetch(1 + rng.below(page_count - 1)))
+  }
+
+  io.open_to_write("db/data").write_at(id * 128, page_format.encode(tampered, id, 128))
+
+  // Each of these may fail, as long as it ends.
+  reading("db", audit.verify) catch _ {}
+  _ = reading("db", read_model) catch _ {}
+  for name in kept_names {
+    range = tree.KeyRange { first: rng.below(20), last: rng.below(60) }
+    changing("db", (edit pager) => {
+      _ = tree.delete(edit pager, tables.root_of(pager, name), range)
+      for key in 0..40 {
+        tree.put(edit pager, tables.root_of(pager, name), key, value_of(5))
+      }
+
+      _ = compact(edit pager, 1000)
+      tables.drop(edit pager, name)
+    }) catch _ {}
+  }
+}
+
+test "a page that's wrong, with a good checksum, causes no panic and no endless loop" (seed: u64) {
+  expect use_tampered_store(seed) succeeds
+}
+
+test "a freed page can't be changed through a second pointer to it" {
+  expect use_tampered_store(127956181488611) succeeds
+}
