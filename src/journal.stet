@@ -30,6 +30,7 @@ pub fn Journal.open(path: Path) -> Journal? {
 
 // Adds pages, each with its number, and waits until the whole journal is on the disk.
 pub fn Journal.save(self, pages: [(PageId, List<u8>)]) {
+  claim if succeeds { io.File.add returned _ }
   claim if succeeds {
     after io.File.add(_, _) returned _ { io.File.sync returned _ }
   }
