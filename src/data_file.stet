@@ -196,6 +196,8 @@ fn recover(folder: Path) {
 }
 
 fn undo(journal: Journal, file: io.File) {
+  claim before io.File.write_at(_, _, _) { Journal.save returned _ }
+
   origin = journal.origin
   if intact_stamp(file) is some(stamp) and stamp != origin.old_stamp and stamp != origin.new_stamp {
     fail OpenError.foreign_journal

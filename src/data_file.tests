@@ -86,3 +86,33 @@ test "a file that has lost its end is refused" {
   io.open_to_write("db/data").resize(5 * 4096 - 1)
   expect holds(4, 1) fails Damaged { page: 4, problem: "has been cut off" }
 }
+
+// Recovers from an interrupted `rewrite(2, 2)`, with a power cut that garbles what's being written.
+fn expect_recovery_survives_a_power_cut() {
+  Disk.garbles_torn_writes = true
+  Disk.power_loss_after = each(0..10)
+  _ = holds(4, 1) catch io.Error(_) { false }
+  Disk.restart(each(0..4))
+  expect holds(4, 1) or holds(2, 2)
+}
+
+test "a kill at any point, and then a power cut during the recovery, lose nothing" {
+  create_with_four_pages()
+  Disk.snapshot_at = each(0..20)
+  _ = rewrite(2, 2)
+  with Fs, Disk, FileInfo, FileControl = Disk.at_snapshot() {
+    expect_recovery_survives_a_power_cut()
+  }
+}
+
+test "those faults reach every change that a commit and a recovery make" {
+  create_with_four_pages()
+  start = Fs.changes_tried
+  _ = rewrite(2, 2)
+  expect 10 < Fs.changes_tried - start < 20
+
+  _ = rewrite(4, 1)
+  abandon_a_change()
+  abandoned = Fs.changes_tried
+  expect holds(4, 1) and 4 < Fs.changes_tried - abandoned <= 10
+}
