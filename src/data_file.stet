@@ -145,9 +145,11 @@ pub fn DataFile.commit(edit self, take pages: Map<PageId, Page>, header: Header)
     after DataFile.write(_, _) returned _ { io.File.sync returned _ }
   }
 
-  claim before io.File.resize(_, size) {
+  claim before DataFile.cut_to(_, size) {
     io.remove returned _ and size == header.space.page_count * header.page_size
   }
+
+  claim never uses io.File.resize except [DataFile.cut_to, Journal.cut_back]
 
   if @journal is not none or not pages.is_empty() or header != @committed {
     stamped = Header { ..header, stamp: @started_journal().origin.new_stamp }
@@ -168,6 +170,16 @@ pub fn DataFile.commit(edit self, take pages: Map<PageId, Page>, header: Header)
 // This cuts and syncs even a file that has the right size, since an earlier run may have been
 // killed between the two.
 fn DataFile.cut_to(self, size: Size) -> Size {
+  claim before io.File.resize(file, new_size) { file.name == @file.name and new_size == size }
+  claim if succeeds {
+    after io.File.resize(_, _) returned _ { io.File.sync returned _ }
+  }
+
+  // The count that's reported is what the file really lost.
+  claim if succeeds {
+    io.File.resize returned _ and last io.File.size returned had and result == had - size
+  }
+
   spare_bytes = Size.of(@file.size() - size) else fail @file.error(:changed)
   @file.resize(size)
   @file.sync()

@@ -105,6 +105,14 @@ test "a kill at any point, and then a power cut during the recovery, lose nothin
   }
 }
 
+test "a disk error at any point, and then a power cut during the recovery, lose nothing" {
+  create_with_four_pages()
+  Fs.failing_changes = [each(0..20)]
+  _ = rewrite(2, 2) catch io.Error(_) { 0 }
+  Fs.failing_changes = []
+  expect_recovery_survives_a_power_cut()
+}
+
 test "those faults reach every change that a commit and a recovery make" {
   create_with_four_pages()
   start = Fs.changes_tried

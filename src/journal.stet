@@ -11,21 +11,21 @@ const id_bytes = 4
 // The file that a change began from. Its header has `old_stamp` until the change writes its own.
 pub data Origin { page_size: PageSize, page_count: PageCount, old_stamp: u64, new_stamp: u64 }
 
-pub type Journal { file: io.File, pub readonly origin: Origin }
+pub type Journal { path: Path, file: io.File, pub readonly origin: Origin }
 
 // Creates a journal that has the permissions of the file at `data_path`.
 pub fn Journal.create(path: Path, data_path: Path, origin: Origin) -> Journal {
   file = io.create_new(path, replacing: data_path)
   file.add(encode_origin(origin))
   io.sync_parent(path)
-  Journal { file, origin }
+  Journal { path, file, origin }
 }
 
 // Returns none if the journal's start is torn. It was then never synced, and has nothing to undo.
 pub fn Journal.open(path: Path) -> Journal? {
   file = io.open_to_write(path, create: false)
   origin = try decode_origin(try file.read_exact(0, origin_bytes))
-  Journal { file, origin }
+  Journal { path, file, origin }
 }
 
 // Adds pages, each with its number, and waits until the whole journal is on the disk.
@@ -43,8 +43,21 @@ pub fn Journal.save(self, pages: [(PageId, List<u8>)]) {
     records.put_le32(@record_checksum(records[start..]))
   }
 
-  @file.add(records)
-  @file.sync()
+  size_before = @file.size()
+  {
+    @file.add(records)
+    @file.sync()
+  } catch failure {
+    @cut_back(size_before) catch _ {}
+    fail failure
+  }
+}
+
+// After a failed sync, records read back though no later sync will save them. A recovery would
+// write them over good pages, and have nothing to mend those with if a power cut tore its writes.
+// This opens the file anew, since a handle is of no use once a sync through it has failed.
+fn Journal.cut_back(self, size: Size) {
+  io.open_to_write(@path, create: false, durable: false).resize(size)
 }
 
 // Passes on each saved page. It stops at a torn record, since the pages from there on were never
