@@ -4,7 +4,7 @@ import system { FakeDisk }
 import ./audit
 import ./data_file
 import ./layout { PageId }
-import ./page { Damaged }
+import ./page { Damaged, Overflow, Page }
 import ./page_format
 import ./pager { reading }
 import ./tables
@@ -67,17 +67,57 @@ test "a store with no tables shrinks to its header" {
   reading("db", audit.verify)
 }
 
+fn saved_page(id: PageId) -> Page { reading("db", pager => pager.fetch(id)) }
+
+// Replaces a page behind the pager's back, with a good checksum.
+fn overwrite(id: PageId, page: Page) {
+  io.open_to_write("db/data").write_at(id * 128, page_format.encode(page, id, 128))
+}
+
+// Returns the entry that the map had.
+fn replace_entry(id: PageId, owner: PageId?) -> ignorable PageId? {
+  slot = layout.map_slot(128, id)
+  var page = saved_page(slot.page)
+  :map(owners) = edit page else panic("it's a page of the map")
+  had = replace(edit owners[slot.index], owner)
+  overwrite(slot.page, page)
+  had
+}
+
+fn last_page() -> PageId { file_size() / 128 - 1 }
+
+// Returns the damage that a step reports. It has to leave the file as it was.
+fn refusal_of_step(max_moves: Size) -> Text? {
+  before = io.read("db/data")
+  _ = step("db", max_moves) catch Damaged(e) {
+    expect io.read("db/data") == before
+    return e.problem
+  }
+
+  none
+}
+
+const wrong_owner = "isn't pointed to by the page that the map says"
+
 test "a step refuses a map that's wrong about the last page, and changes nothing" {
   create_with_a_large_hole()
-  wrong_owner: PageId = each(0, 5, 100_000)
-  slot = layout.map_slot(128, file_size() / 128 - 1)
-  var page = reading("db", pager => pager.fetch(slot.page))
-  if edit page is :map(owners) { owners[slot.index] = wrong_owner }
-  io.open_to_write("db/data").write_at(slot.page * 128, page_format.encode(page, slot.page, 128))
+  replace_entry(last_page(), each(0, 5, 100_000))
+  expect refusal_of_step(10) is not none
+}
 
-  before = io.read("db/data")
-  expect step("db", 10) fails Damaged { .. }
-  expect io.read("db/data") == before
+// A page keeps its pointers when it's freed, so the real owner would be left unrepaired.
+test "a step refuses an owner that has the pointer, but is free" {
+  create_with_a_large_hole()
+  real_owner = replace_entry(last_page(), 50) else panic("the last page is in use")
+  overwrite(50, saved_page(real_owner))
+  expect refusal_of_step(1) == wrong_owner
+}
+
+test "a step refuses a page that's said to own itself, though it has the pointer" {
+  create_with_a_large_hole()
+  replace_entry(last_page(), last_page())
+  overwrite(last_page(), :overflow(Overflow { bytes: [], next: last_page() }))
+  expect refusal_of_step(1) == wrong_owner
 }
 
 // With no cache, the step writes to the journal and the data after every move.
@@ -194,15 +234,15 @@ fn use_tampered_store(seed: u64) {
   var rng = random.new(seed)
   page_count = file_size() / 128
   id = rng.below(page_count)
-  page = reading("db", pager => pager.fetch(id))
+  page = saved_page(id)
   pointers = page.pointers()
   tampered = if rng.choice(pointers) is some(target) {
     page.repointed(target, rng.below(page_count + 1))
   } else {
-    reading("db", pager => pager.fetch(1 + rng.below(page_count - 1)))
+    saved_page(1 + rng.below(page_count - 1))
   }
 
-  io.open_to_write("db/data").write_at(id * 128, page_format.encode(tampered, id, 128))
+  overwrite(id, tampered)
 
   // Each of these may fail, as long as it ends.
   reading("db", audit.verify) catch _ {}
