@@ -17,7 +17,7 @@ data Bounds { low: Int = Int.min_value(), high: Int? = none }
 
 // Fails at the first thing that's wrong in a store with no uncommitted changes.
 pub fn verify(pager: Pager) {
-  var walk = Walk { pager, owners: List.filled(pager.space.page_count, none) }
+  var walk = Walk { pager, owners: List.filled(pager.space().page_count, none) }
   walk.visit_tables()
   compare_map(pager, walk.owners)
   compare_space(pager, walk.owners)
@@ -89,7 +89,7 @@ fn check_order(id: PageId, keys: [Int], bounds: Bounds) {
 }
 
 fn compare_map(pager: Pager, owners: [PageId?]) {
-  for map_page in 0..pager.space.page_count {
+  for map_page in 0..pager.space().page_count {
     if not layout.is_map_page(pager.page_size, map_page) { continue }
     :map(entries) = pager.fetch(map_page) else fail damaged(map_page, "should be part of the map")
     for at, recorded in entries {
@@ -108,13 +108,13 @@ fn describe(owner: PageId?) -> Text {
 
 fn compare_space(pager: Pager, owners: [PageId?]) {
   var free_count = 0
-  for id in 0..pager.space.page_count {
+  for id in 0..pager.space().page_count {
     if not layout.is_movable(pager.page_size, id) or owners[id] is not none { continue }
-    if id < pager.space.search_from { fail damaged(id, "is free, but would never be found") }
+    if id < pager.space().search_from { fail damaged(id, "is free, but would never be found") }
     free_count += 1
   }
 
-  if free_count != pager.space.free_count {
-    fail damaged(header_page, "counts {pager.space.free_count} free pages, and not {free_count}")
+  if free_count != pager.space().free_count {
+    fail damaged(header_page, "counts {pager.space().free_count} free pages, and not {free_count}")
   }
 }

@@ -10,7 +10,8 @@ import ./audit
 import ./data_file { OpenError }
 import ./options { Command, Options, Scan, Shrink }
 import ./page { Damaged }
-import ./pager { StoreFull, changing, reading }
+import ./pager { changing, reading }
+import ./pointer_map { StoreFull }
 import ./row_text { InvalidLine, TextRow }
 import ./shrink
 import ./tables { TableError }

@@ -17,7 +17,7 @@ fn create_with_forty_pages() {
 test "the file grows around the pages of the map" {
   create_with_forty_pages()
   reading("db", pager => {
-    expect pager.space.page_count == 43 and pager.file_size() == 43 * 128
+    expect pager.space().page_count == 43 and pager.file_size() == 43 * 128
     for id in 1..43 { expect (pager.fetch(id) is :map(_)) == (id == 1 or id == 32) }
   })
 }
@@ -36,13 +36,13 @@ test "the map follows a pointer from one page to another" {
   create_with_forty_pages()
   changing("db", (edit pager) => pager.change(5, (edit page) => page = piece(1, next: 40)))
   changing("db", (edit pager) => {
-    expect pager.recorded_owner(40) == 5
+    expect pager.map.owner(pager.file, 40) == 5
     pager.change(6, (edit page) => page = piece(1, next: 40))
     _ = pager.remove(5)
   })
 
   changing("db", (edit pager) => {
-    expect pager.recorded_owner(40) == 6 and pager.recorded_owner(5) is none
+    expect pager.map.owner(pager.file, 40) == 6 and pager.map.owner(pager.file, 5) is none
   })
 }
 
@@ -70,5 +70,14 @@ test "a page that's freed as soon as it's added still has its place in the file"
     expect pager.remove(id) fails Damaged { page: 2, .. }
   })
 
-  expect reading("db", pager => (pager.space.free_count, pager.file_size())) == (1, 3 * 128)
+  expect reading("db", pager => (pager.space().free_count, pager.file_size())) == (1, 3 * 128)
+}
+
+test "a pointer to a free page is refused, since the page would be in use and counted as free" {
+  create_with_forty_pages()
+  changing("db", (edit pager) => { _ = pager.remove(9) })
+  expect changing(
+    "db",
+    (edit pager) => pager.change(5, (edit page) => page = piece(1, next: 9)),
+  ) fails Damaged { page: 9, problem: "is in use, but the map says that it's free" }
 }

@@ -18,7 +18,7 @@ pub fn step(store: Path, max_moves: Size, cache_bytes: Size = default_cache_byte
   var pages_moved = 0, free_pages = 0
   bytes_returned = changing(store, cache_bytes, (edit pager) => {
     pages_moved = compact(edit pager, max_moves)
-    free_pages = pager.space.free_count
+    free_pages = pager.space().free_count
   })
 
   Report { pages_moved, bytes_returned, free_pages }
@@ -30,12 +30,12 @@ fn compact(edit pager: Pager, max_moves: Size) -> Size {
   claim if succeeds { result == Pager.move_to_lowest_hole.calls.size }
 
   // It stops short of its limit only when no free page remains.
-  claim if succeeds { result == max_moves or pager.space.free_count == 0 }
+  claim if succeeds { result == max_moves or pager.space().free_count == 0 }
 
   var moves: Size = 0
   pager.drop_unused_end()
-  while moves < max_moves and pager.space.free_count > 0 {
-    pager.move_to_lowest_hole(pager.space.page_count - 1)
+  while moves < max_moves and pager.space().free_count > 0 {
+    pager.move_to_lowest_hole(pager.space().page_count - 1)
     moves += 1
     pager.drop_unused_end()
     pager.make_room()

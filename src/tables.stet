@@ -48,7 +48,7 @@ fn named(pager: Pager, name: Str) -> Link {
 
 fn find(pager: Pager, is_wanted: fn([u8]) -> Bool) -> Link? {
   var previous: PageId = header_page, next = pager.header().first_table
-  for _ in 0..pager.space.page_count {
+  for _ in 0..pager.space().page_count {
     id = try next
     :table(entry) = pager.fetch(id) else fail damaged(id, not_table)
     if is_wanted(values.read(pager, entry.name)) { return Link { previous, id, entry } }

@@ -70,7 +70,7 @@ test "a tree that points to itself is reported" {
   })
 }
 
-fn used_pages(pager: Pager) -> Int { pager.space.page_count - pager.space.free_count }
+fn used_pages(pager: Pager) -> Int { pager.space().page_count - pager.space().free_count }
 
 test "a deletion takes the rows in its range and no others" (seed: u64) {
   create_tree()
@@ -120,7 +120,7 @@ test "deleting every row leaves only the root, and destroying a tree leaves noth
       expect delete(edit pager, root_page, KeyRange {}) == 202
     }
 
-    header_and_map = 1 + (pager.space.page_count - 1).ceil_div(31)
+    header_and_map = 1 + (pager.space().page_count - 1).ceil_div(31)
     expect used_pages(pager) == header_and_map + Int(not is_destroyed)
   })
 }

@@ -30,7 +30,7 @@ pub fn read(pager: Pager, take value: Value) -> List<u8> {
 
 fn read_chain(pager: Pager, first: PageId) -> List<u8> {
   var bytes = List<u8>(), id = first
-  for _ in 0..pager.space.page_count {
+  for _ in 0..pager.space().page_count {
     :overflow(piece) = pager.fetch(id) else fail damaged(id, not_overflow)
     bytes.extend(piece.bytes)
     id = piece.next else return bytes
