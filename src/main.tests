@@ -279,3 +279,26 @@ test "a cut that was killed before its sync is made to last by the next shrink" 
     expect_next_shrink_finishes()
   })
 }
+
+// Runs a command, and then puts one page back as it was, as if the disk had lost that write.
+fn lose_write(id: Int, page_size: Int, arguments: Str, input: [u8] = []) {
+  (start, end) = (id * page_size, (id + 1) * page_size)
+  before = data_bytes()
+  _ = ebb(arguments, input)
+  after = data_bytes()
+  write_file("db/data", concat([after[..start], before[start..end], after[end..]]))
+}
+
+fn expect_refused_as_damaged(arguments: Str) {
+  before = data_bytes()
+  outcome = run_command("db {arguments}")
+  expect outcome.exit_code == 1 and outcome.stderr.starts_with("ebb: the store is damaged: ")
+  expect data_bytes() == before
+}
+
+test "no change cuts off the pages that a header's lost write leaves uncounted" with scenarios {
+  with_store(() => {
+    lose_write(0, 128, "put pets 1 {"x".repeat(300)}")
+    expect_refused_as_damaged(each("shrink", "create vets", "delete pets 2"))
+  })
+}

@@ -3,6 +3,7 @@
 //
 // Callers never write to the map: the pager takes the owners from the pointers in each page that
 // has changed. So a caller only has to remove the pointer to any page that it frees.
+import ./audit
 import ./data_file { DataFile }
 import ./layout { PageId, PageSize, header_page }
 import ./page { Header, Page, Space, damaged }
@@ -32,7 +33,7 @@ pub fn changing<E>(
   cache_bytes: Size = default_cache_bytes,
   work: fn(edit Pager) fails E,
 ) -> ignorable Size {
-  var pager = Pager.new(DataFile.open_to_change(folder), cache_bytes)
+  var pager = Pager.open_to_change(folder, cache_bytes)
   {
     work(edit pager)
     pager.commit()
@@ -46,6 +47,15 @@ pub fn changing<E>(
 fn Pager.new(take file: DataFile, cache_bytes: Size) -> Pager {
   header = file.committed
   Pager { file, page_size: header.page_size, map: PointerMap(header), cache_bytes }
+}
+
+fn Pager.open_to_change(folder: Path, cache_bytes: Size) -> Pager {
+  pager = Pager.new(DataFile.open_to_change(folder), cache_bytes)
+
+  // Any change overwrites or cuts what's past the last page. That's harmless if a shrink was killed
+  // before its cut. But if the disk lost a write of the header, those pages are in use.
+  if pager.file_size() > pager.space().page_count * pager.page_size { audit.verify(pager) }
+  pager
 }
 
 fn Pager.commit(edit self) -> Size {
