@@ -2,6 +2,7 @@
 //
 // It finds the pointers by itself, and not by `Page.pointers`, which the map is made from. A
 // pointer that was left out there would otherwise be missed on both sides.
+import ./fingerprint
 import ./layout { PageId, header_page }
 import ./page { Page, Value, damaged }
 import ./pager { Pager }
@@ -107,14 +108,20 @@ fn describe(owner: PageId?) -> Text {
 }
 
 fn compare_space(pager: Pager, owners: [PageId?]) {
-  var free_count = 0
+  var free_count = 0, fingerprints = fingerprint.of_none(pager.page_size)
   for id in 0..pager.space().page_count {
     if not layout.is_movable(pager.page_size, id) or owners[id] is not none { continue }
     if id < pager.space().search_from { fail damaged(id, "is free, but would never be found") }
     free_count += 1
+    fingerprint.toggle(edit fingerprints, pager.page_size, id)
   }
 
   if free_count != pager.space().free_count {
     fail damaged(header_page, "counts {pager.space().free_count} free pages, and not {free_count}")
+  }
+
+  header = pager.header()
+  if header.fingerprints != fingerprints and not fingerprint.are_missing(header) {
+    fail damaged(header_page, "has the wrong fingerprints for the free pages")
   }
 }

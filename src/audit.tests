@@ -65,4 +65,8 @@ test "a header that's wrong about the free pages is found" {
   expect finding_after(0, (edit page) => if edit page is :header(header) {
     header.space.search_from = 7
   }) == "6 is free, but would never be found"
+
+  expect finding_after(0, (edit page) => if edit page is :header(header) {
+    header.fingerprints[3] = 1
+  }) == "0 has the wrong fingerprints for the free pages"
 }

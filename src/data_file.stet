@@ -6,6 +6,7 @@
 // 3. The journal is removed. This commits the change, since a journal that's found is undone.
 // 4. Only then is the file cut to its new size, so the journal needn't hold the pages that go.
 import io
+import ./fingerprint
 import ./journal { Journal, Origin }
 import ./layout { PageId, PageSize, header_page }
 import ./page { Header, Page, Space, damaged }
@@ -33,7 +34,8 @@ fn journal_path(folder: Path) -> Path { "{folder}/journal" }
 // Creates a store that has no tables.
 pub fn create(folder: Path, page_size: PageSize) {
   space = Space { page_count: 1, free_count: 0, search_from: 1 }
-  header = Header { page_size, stamp: new_stamp(), space, first_table: none }
+  fingerprints = fingerprint.of_none(page_size)
+  header = Header { page_size, stamp: new_stamp(), space, first_table: none, fingerprints }
   io.make_folders(folder)
   _lock = io.lock("{folder}/")
   if io.exists(data_path(folder)) { fail OpenError.already_exists }

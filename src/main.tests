@@ -3,6 +3,8 @@ import server/scenarios {
   CommandResult, check_all_or_nothing, check_concurrent, read_file_bytes, run_command,
   start_command, write_file,
 }
+import ./fingerprint
+import ./page_format
 
 // Runs a command that has to succeed on the store db, and returns what it prints.
 fn ebb(arguments: Str, input: [u8] = []) -> Text {
@@ -300,5 +302,67 @@ test "no change cuts off the pages that a header's lost write leaves uncounted" 
   with_store(() => {
     lose_write(0, 128, "put pets 1 {"x".repeat(300)}")
     expect_refused_as_damaged(each("shrink", "create vets", "delete pets 2"))
+  })
+}
+
+const wrong_about_free_pages =
+  "the store is damaged: page 0 and the map disagree about which pages are free"
+
+test "a shrink doesn't cut off a row that a lost write left out of the map" with scenarios {
+  scenarios.run(main, autostart: false, () => {
+    for command in ["init", "create t", "create u"] { _ = ebb(command) }
+
+    // If the row replaces one of its size, the map still has the right number of free pages.
+    if each(false, true) { _ = ebb("put u 1 {"o".repeat(5000)}") }
+    _ = ebb("load t", List.filled_by(2000, key => "{key}\t{"x".repeat(100)}\n").join(""))
+    lose_write(1, 4096, "put u 1 {"n".repeat(5000)}")
+    _ = ebb("delete-range t 0 999")
+
+    before = data_bytes()
+    expect run_command("db shrink --pages {each(0, 1000)}") == refusal(wrong_about_free_pages)
+    expect data_bytes() == before and ebb("get u 1") == "{"n".repeat(5000)}\n"
+  })
+}
+
+test "a put takes no hole once the map or the header has lost a write" with scenarios {
+  with_store(() => {
+    _ = ebb("put pets 1 {"x".repeat(300)}") + ebb("delete pets 1")
+    lose_write(each(0, 1), 128, "put pets 2 {"y".repeat(100)}")
+    expect run_command("db put pets 4 {"w".repeat(100)}") == refusal(wrong_about_free_pages)
+    expect ebb("get pets 2") == "{"y".repeat(100)}\n"
+  })
+}
+
+// It has the table pets, with the rows below, and pages 4 and 5 are free.
+const first_version: [u8] = embed "samples/first_version.data"
+
+fn first_version_rows() -> Text {
+  "-5\tcat\n2\t{2.zero_pad(60)}\n3\t{3.zero_pad(45)}\n4\t{4.zero_pad(45)}\n"
+}
+
+test "a store from before there were fingerprints is read, and gets them at its next change"
+    with scenarios {
+  with_store(() => {
+    write_file("db/data", first_version)
+    expect ebb("scan pets") == first_version_rows() and ebb("check") == "ok\n"
+    expect ebb("shrink --pages 0") == "moved 0 pages, returned 0 bytes, 2 free pages left\n"
+    expect page_format.decode(data_bytes()[..128], 0) is :header(header)
+      and not fingerprint.are_missing(header)
+    expect ebb("shrink") == "moved 2 pages, returned 256 bytes, 0 free pages left\n"
+    expect ebb("scan pets") == first_version_rows() and ebb("check") == "ok\n"
+  })
+}
+
+test "a store from before there were fingerprints isn't given them if its map is wrong"
+    with scenarios {
+  with_store(() => {
+    var map = page_format.decode(first_version[128..256], 1)
+    if edit map is :map(owners) { owners[6] = none }  // This is the last page's entry.
+    write_file("db/data", concat([
+      first_version[..128],
+      page_format.encode(map, 1, 128),
+      first_version[256..],
+    ]))
+    expect_refused_as_damaged("shrink")
   })
 }

@@ -15,7 +15,14 @@ pub type Page =
   | blank  // This fills the place of a page that was freed before it was ever committed.
 
 // `stamp` is drawn at random for each commit, and ties a journal to the file that it can undo.
-pub data Header { page_size: PageSize, stamp: u64, space: Space, first_table: PageId? }
+// `fingerprints` vouch for which pages the map calls free.
+pub data Header {
+  page_size: PageSize,
+  stamp: u64,
+  space: Space,
+  first_table: PageId?,
+  fingerprints: List<u32>,
+}
 
 // No page below `search_from` is free.
 pub data Space { page_count: PageCount, free_count: PageCount, search_from: PageCount }

@@ -3,6 +3,7 @@
 // The format is written by hand because the trees have to know exactly how much fits in a page.
 import crc
 import cursor { Cursor }
+import ./fingerprint
 import ./layout { PageId, PageSize, capacity, checksum_bytes, header_page }
 import ./page { Branch, Header, Overflow, Page, Row, Space, Table, Value, damaged }
 
@@ -92,6 +93,7 @@ fn put_header(edit out: List<u8>, header: Header) {
   out.put_le32(u32(header.space.free_count))
   out.put_le32(u32(header.space.search_from))
   put_pointer(edit out, header.first_table)
+  for value in header.fingerprints { out.put_le32(value) }
 }
 
 fn put_prefix(edit out: List<u8>, kind: Kind, count: Size) {
@@ -142,7 +144,9 @@ fn read_header(edit input: Cursor) -> Page {
   stamp = input.le64()
   space = Space { page_count: input.le32(), free_count: input.le32(), search_from: input.le32() }
   if space.free_count >= space.page_count { fail Malformed {} }
-  :header(Header { page_size, stamp, space, first_table: read_optional_pointer(edit input) })
+  first_table = read_optional_pointer(edit input)
+  fingerprints = List.filled_by(fingerprint.group_count(page_size), _ => input.le32())
+  :header(Header { page_size, stamp, space, first_table, fingerprints })
 }
 
 fn read_page(edit input: Cursor, page_size: PageSize) -> Page {

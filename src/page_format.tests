@@ -3,8 +3,9 @@ import ./page { Damaged }
 // One page of each kind, with the number that it's saved at. The leaf and the overflow are full.
 fn samples() -> List<(PageId, Page)> {
   space = Space { page_count: 9, free_count: 2, search_from: 4 }
+  fingerprints = List.filled_by(16, group => u32(group))
   [
-    (0, :header(Header { page_size: 128, stamp: 77, space, first_table: 2 })),
+    (0, :header(Header { page_size: 128, stamp: 77, space, first_table: 2, fingerprints })),
     (1, :map(List.filled_by(30, i => if i % 3 == 1 { none } else { PageId.of(i) }))),
     (2, :table(Table { name: :short(copy "pets".bytes), root: 3, next: none })),
     (3, :branch(Branch { keys: [-5, 5], children: [4, 5, 0xffff_fffe] })),

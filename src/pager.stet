@@ -5,6 +5,7 @@
 // has changed. So a caller only has to remove the pointer to any page that it frees.
 import ./audit
 import ./data_file { DataFile }
+import ./fingerprint
 import ./layout { PageId, PageSize, header_page }
 import ./page { Header, Page, Space, damaged }
 import ./pointer_map { PointerMap }
@@ -50,18 +51,24 @@ fn Pager.new(take file: DataFile, cache_bytes: Size) -> Pager {
 }
 
 fn Pager.open_to_change(folder: Path, cache_bytes: Size) -> Pager {
-  pager = Pager.new(DataFile.open_to_change(folder), cache_bytes)
+  var pager = Pager.new(DataFile.open_to_change(folder), cache_bytes)
 
   // Any change overwrites or cuts what's past the last page. That's harmless if a shrink was killed
   // before its cut. But if the disk lost a write of the header, those pages are in use.
   if pager.file_size() > pager.space().page_count * pager.page_size { audit.verify(pager) }
+
+  if fingerprint.are_missing(pager.file.committed) {
+    audit.verify(pager)
+    pager.map = PointerMap.with_new_fingerprints(pager.file)
+  }
+
   pager
 }
 
 fn Pager.commit(edit self) -> Size {
   @update_map()
   for id, owners in @map.changed_pages(@file) { @dirty[id] = :map(owners) }
-  header = Header { ..@header(), space: @map.space_to_save() }
+  header = Header { ..@header(), space: @map.space_to_save(), fingerprints: @map.fingerprints }
   @file.commit(replace(edit @dirty, Map()), header)
 }
 
@@ -141,7 +148,8 @@ pub fn Pager.move_to_lowest_hole(edit self, from: PageId) {
 fn Pager.verified_owner(edit self, id: PageId) -> PageId {
   @update_map()
   if @map.owner(@file, id) is some(owner) and owner != id {
-    is_in_use = owner == header_page or @map.owner(@file, owner) is not none
+    // A page keeps its pointers when it's freed, so having the pointer isn't enough.
+    is_in_use = @map.is_surely_in_use(@file, owner)
     if is_in_use and @look(owner, page => page.pointers().has(id)) { return owner }
   }
 

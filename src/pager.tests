@@ -1,6 +1,7 @@
 import io
 import system { FakeDisk }
 import ./page { Damaged, Overflow }
+import ./page_format
 
 with Fs, Disk, FileInfo, FileControl = FakeDisk.new()
 
@@ -80,4 +81,21 @@ test "a pointer to a free page is refused, since the page would be in use and co
     "db",
     (edit pager) => pager.change(5, (edit page) => page = piece(1, next: 9)),
   ) fails Damaged { page: 9, problem: "is in use, but the map says that it's free" }
+}
+
+// With pages of 128 bytes, a group has every sixteenth page of the map.
+test "a wrong entry is noticed wherever it is in a group that has several pages" {
+  data_file.create("db", 128)
+  changing("db", (edit pager) => for _ in 0..1100 { _ = pager.add(piece(1)) })
+  changing("db", (edit pager) => for id in [40, 540, 1030] { _ = pager.remove(id) })
+  changing("db", (edit pager) => { expect pager.add(piece(2)) == 40 })
+
+  map_page: PageId = each(32, 528, 1024)
+  var page = reading("db", pager => pager.fetch(map_page))
+  if edit page is :map(owners) { owners[29] = none }
+  io.open_to_write("db/data").write_at(map_page * 128, page_format.encode(page, map_page, 128))
+  expect changing("db", (edit pager) => { _ = pager.add(piece(2)) }) fails Damaged {
+    page: 0,
+    problem: "and the map disagree about which pages are free",
+  }
 }

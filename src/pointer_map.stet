@@ -3,6 +3,7 @@
 // The map is also the only record of which pages are free, so there's no free list to repair when
 // the file is cut. Nothing outside this module can change an entry, or the counts of pages.
 import ./data_file { DataFile }
+import ./fingerprint
 import ./layout { PageId, PageSize, header_page, is_movable }
 import ./page { Header, Page, Space, damaged }
 import ./saved_map { Entry, SavedMap }
@@ -16,12 +17,21 @@ pub type PointerMap {
   pub readonly saved: SavedMap,
   pub readonly changes: Map<PageId, Entry> = Map(),
   pub readonly space: Space,
+  pub readonly fingerprints: List<u32>,
   // The free pages that the search has passed. With these at hand, it never has to go back.
   passed_holes: Heap<PageId> = Heap(),
 }
 
 pub fn PointerMap.new(header: Header) -> PointerMap {
-  PointerMap { saved: SavedMap(header), space: header.space }
+  PointerMap { saved: SavedMap(header), space: header.space, fingerprints: header.fingerprints }
+}
+
+// Takes the saved map on trust, so check it against the real pointers first.
+pub fn PointerMap.with_new_fingerprints(file: DataFile) -> PointerMap {
+  saved = SavedMap(file.committed)
+  count = fingerprint.group_count(file.committed.page_size)
+  fingerprints = List.filled_by(count, group => saved.fingerprint_of(file, group))
+  PointerMap(Header { ..file.committed, fingerprints })
 }
 
 fn PointerMap.page_size(self) -> PageSize { @saved.header.page_size }
@@ -42,6 +52,14 @@ pub fn PointerMap.check_in_use(edit self, file: DataFile, id: PageId) -> ignorab
   @owner(file, id) else fail damaged(id, "is in use, but the map says that it's free")
 }
 
+// Use this for a page that no pointer has led to, so that the map is the only witness.
+pub fn PointerMap.is_surely_in_use(edit self, file: DataFile, id: PageId) -> Bool {
+  if id == header_page { return true }
+  if @owner(file, id) is none { return false }
+  @saved.verify_group_of(file, id)
+  true
+}
+
 // Whether the page was free at the last commit, so that a rollback has no need of what it held.
 pub fn PointerMap.was_free(edit self, file: DataFile, id: PageId) -> Bool {
   @saved.entry(file, id) is :free
@@ -55,6 +73,7 @@ pub fn PointerMap.release(edit self, file: DataFile, id: PageId) {
   @check_in_use(file, id)
   @changes[id] = :free
   @space.free_count += 1
+  fingerprint.toggle(edit @fingerprints, @page_size(), id)
   if id < @space.search_from { @passed_holes.push(id, (a, b) => a < b) }
 }
 
@@ -64,6 +83,7 @@ pub fn PointerMap.allocate(edit self, file: DataFile) -> PageId {
   id = @next_hole(file)
   @changes[id] = :owned(id)
   @space.free_count -= 1
+  fingerprint.toggle(edit @fingerprints, @page_size(), id)
   id
 }
 
@@ -107,6 +127,7 @@ pub fn PointerMap.drop_unused_end(edit self, file: DataFile) {
       if @space.free_count == 0 { fail damaged(id, "is free in the map, but isn't counted") }
       @changes[id] = :absent
       @space.free_count -= 1
+      fingerprint.toggle(edit @fingerprints, @page_size(), id)
     }
 
     @drop_last_page(id)

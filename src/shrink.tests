@@ -113,6 +113,23 @@ test "a step refuses an owner that has the pointer, but is free" {
   expect refusal_of_step(1) == wrong_owner
 }
 
+const wrong_about_free_pages = "and the map disagree about which pages are free"
+
+// That's how the map looks if it lost the write for a merge of two nodes.
+test "a step refuses an owner that has the pointer, and is wrongly said to be in use" {
+  create_with_a_large_hole()
+  real_owner = replace_entry(last_page(), 50) else panic("the last page is in use")
+  overwrite(50, saved_page(real_owner))
+  replace_entry(50, 0)
+  expect refusal_of_step(1) == wrong_about_free_pages
+}
+
+test "a step refuses a map that says that a page in use is free" {
+  create_with_a_large_hole()
+  expect replace_entry(last_page() - each(0, 1, 40, 100), none) is not none
+  expect refusal_of_step(1000) is not none
+}
+
 test "a step refuses a page that's said to own itself, though it has the pointer" {
   create_with_a_large_hole()
   replace_entry(last_page(), last_page())
@@ -226,6 +243,43 @@ test "any mix of changes commits or rolls back as one, whatever the cache holds"
     reading("db", audit.verify)
     expect reading("db", read_model) == model
   }
+}
+
+// Puts one of the map's changed pages back as it was, as if the disk had lost that write.
+fn lose_a_write_of_the_map(before: [u8], edit rng: random.Rng) {
+  after = io.read("db/data")
+  starts = List.filled_by(min(before.size, after.size) / 128, id => id * 128).filter(at => {
+    layout.is_map_page(128, at / 128) and before[at..at + 128] != after[at..at + 128]
+  })
+
+  at = rng.choice(starts) else return
+  io.open_to_write("db/data").write_at(at, before[at..at + 128])
+}
+
+test "after the map loses a write, each change is refused or else keeps every row" (seed: u64) {
+  data_file.create("db", 128)
+  var rng = random.new(seed), model: Model = Map()
+  for round in 0..8 {
+    before = io.read("db/data")
+    changed = commit_at_random(model, edit rng) catch failure {
+      match failure {
+        Damaged(_) if round > 3 => model
+        GiveUp(_) => model
+        else => fail failure
+      }
+    }
+
+    model = changed
+    if round == 3 { lose_a_write_of_the_map(before, edit rng) }
+    _ = step("db", rng.below(10)) catch Damaged(_) {
+      expect round >= 3
+      continue
+    }
+
+    expect reading("db", read_model) == model
+  }
+
+  expect reading("db", read_model) == model
 }
 
 fn use_tampered_store(seed: u64) {
