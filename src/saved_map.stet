@@ -14,15 +14,61 @@ pub type SavedMap {
   // The groups that have been found to match their fingerprints.
   verified_groups: Set<Size> = Set(),
 }
+  claim every method { @follows(old self) }
 
 pub fn Entry.owner(self) -> PageId? {
   if self is :owned(owner) { owner } else { none }
+}
+
+// Returns what's known of a page's entry, which is nothing until its page of the map has been read.
+pub spec fn SavedMap.known(self, id: PageId) -> Entry? {
+  if id >= @header.space.page_count or not layout.is_movable(@header.page_size, id) {
+    return :absent
+  }
+
+  slot = layout.map_slot(@header.page_size, id)
+  owner = try (try @pages.get(slot.page)).get(slot.index)
+  if owner is some(page) { :owned(page) } else { :free }
+}
+
+// Whether `whole`, which has an entry for every page number, agrees with all that has been read.
+// The map in the file always does, so a claim about every such list is a claim about that map.
+pub spec fn SavedMap.could_be(self, whole: [Entry]) -> Bool {
+  whole.size == layout.max_page_count and every id: PageId {
+    if @known(id) is some(entry) { whole[id] == entry }
+  }
+}
+
+// There's always such a list, so those claims are never empty.
+pub proof fn something_could_be(map: SavedMap) {
+  claim map.could_be(range_list(0, layout.max_page_count).map(id => map.known(id) else :absent))
+}
+
+// Whether this is the same map as `earlier`, with no less of it read.
+pub spec fn SavedMap.follows(self, earlier: SavedMap) -> Bool {
+  identical(@header, earlier.header) and every whole: List<Entry> {
+    if @could_be(whole) { earlier.could_be(whole) }
+  }
 }
 
 pub fn SavedMap.new(header: Header) -> SavedMap { SavedMap { header } }
 
 // A page that's called free may be overwritten or cut off, so that answer is checked first.
 pub fn SavedMap.entry(edit self, file: DataFile, id: PageId) -> Entry {
+  claim every page, owners in @pages {
+    (old @pages).get(page) == owners
+      or any DataFile.read(_, read) returned :map(found) { read == page and found == owners }
+  }
+
+  claim every whole: List<Entry> {
+    if succeeds and @could_be(whole) { result == whole[id] }
+  }
+
+  claim if succeeds {
+    (result is :absent)
+      == (id >= @header.space.page_count or not layout.is_movable(@header.page_size, id))
+  }
+
   if id >= @header.space.page_count or not layout.is_movable(@header.page_size, id) {
     return :absent
   }
