@@ -27,6 +27,31 @@ pub type DataFile {
   // The pages that may be overwritten: they're in the journal, or held nothing at the last commit.
   expendable: Set<PageId> = Set(),
 }
+  // A journal takes the file back to the last commit.
+  claim if @journal is some(journal) { begins_from(journal.origin, @committed) }
+
+  // A page only becomes expendable by being saved or spared. It stays so until the next commit, and
+  // so its new contents are never saved over its old.
+  claim every method except [skip_journal_for] {
+    every id in @expendable { (old @expendable).has(id) or is_journaled(id) }
+  }
+
+  claim every method except [commit] {
+    @committed == old @committed and @expendable.has_all(old @expendable)
+  }
+
+spec fn begins_from(origin: Origin, header: Header) -> Bool {
+  origin.page_size == header.page_size
+    and origin.page_count == header.space.page_count
+    and origin.old_stamp == header.stamp
+}
+
+// Whether this call has put the page in the journal, and synced it.
+spec fn is_journaled(id: PageId) -> Bool {
+  any Journal.save(_, saved) returned _ {
+    any page in saved { page.0 == id }
+  }
+}
 
 fn data_path(folder: Path) -> Path { "{folder}/data" }
 fn journal_path(folder: Path) -> Path { "{folder}/journal" }
@@ -88,6 +113,12 @@ fn read_header_page(file: io.File) -> Header {
 }
 
 fn read_bytes(file: io.File, id: PageId, page_size: PageSize) -> List<u8> {
+  claim if succeeds {
+    any io.File.read_exact(from, at, size) returned found {
+      from.name == file.name and at == id * page_size and size == page_size and found == result
+    }
+  }
+
   file.read_exact(id * page_size, page_size) else fail damaged(id, "has been cut off")
 }
 
@@ -98,45 +129,101 @@ pub fn DataFile.read(self, id: PageId) -> Page {
 pub fn DataFile.size(self) -> Size { @file.size() }
 
 // Spares the journal a page that was free at the last commit.
-pub fn DataFile.skip_journal_for(edit self, id: PageId) { @expendable.add(id) }
+pub fn DataFile.skip_journal_for(edit self, id: PageId) {
+  claim every other in @expendable { other == id or (old @expendable).has(other) }
+
+  @expendable.add(id)
+}
 
 // Writes pages as part of the change. They can be read back, but only last once it's committed.
 pub fn DataFile.write(edit self, pages: Map<PageId, Page>) {
   claim before io.File.write_at(_, _, _) { Journal.save returned _ }
+
+  // No byte of a committed page is overwritten unless that page is in the journal, or was spared.
+  claim before io.File.write_at(_, at, bytes) {
+    every id: PageId {
+      if id < old @committed.space.page_count
+          and overlaps(id, old @committed.page_size, at, bytes.size) {
+        (old @expendable).has(id) or is_journaled(id)
+      }
+    }
+  }
+
+  claim before Journal.save(_, _) { io.File.write_at never called }
+  claim if io.File.write_at called {
+    every id, _ in pages { id >= @committed.space.page_count or @expendable.has(id) }
+  }
 
   ids = pages.keys().sorted()
   @save_originals(ids)
 
   // Neighbors go in one write.
   page_size = @committed.page_size
-  var run = List<u8>()
+  var run = List<u8>(), run_pages: Size = 0
   for at, id in ids {
+    invariant run.size == run_pages * page_size
+    invariant run_pages == 0
+      or (at < ids.size and every earlier: PageId {
+        if ids[at] - run_pages <= earlier < ids[at] { pages.has(earlier) }
+      })
+
     run.append(page_format.encode(pages[id], id, page_size))
+    run_pages += 1
     if ids.get(at + 1) is some(next) and next == id + 1 { continue }
-    @file.write_at((id + 1) * page_size - run.size, run)
+    proof run_overlaps_only_its_pages(id + 1 - run_pages, run_pages, page_size)
+    @file.write_at((id + 1 - run_pages) * page_size, run)
     run.clear()
+    run_pages = 0
+  }
+}
+
+spec fn overlaps(id: PageId, page_size: PageSize, at: Int, size: Int) -> Bool {
+  at < (id + 1) * page_size and id * page_size < at + size
+}
+
+proof fn run_overlaps_only_its_pages(first: Int, count: Int, page_size: PageSize) {
+  claim every id: PageId {
+    if overlaps(id, page_size, first * page_size, count * page_size) { first <= id < first + count }
   }
 }
 
 fn DataFile.save_originals(edit self, ids: [PageId]) {
+  // What's saved for a page is what has just been read from its place in the file.
+  claim before Journal.save(_, saved) {
+    every page in saved {
+      not (old @expendable).has(page.0) and any read_bytes(file, id, size) returned contents {
+        file.name == old @file.name and size == old @committed.page_size and page == (id, contents)
+      }
+    }
+  }
+
+  claim if succeeds {
+    every id in ids { id >= @committed.space.page_count or @expendable.has(id) }
+  }
+
   needed = ids.filter(id => id < @committed.space.page_count and not @expendable.has(id))
   originals = needed.map(id => (id, read_bytes(@file, id, @committed.page_size)))
+  @start_journal()
   @started_journal().save(originals)
   @expendable.extend(needed)
 }
 
-fn DataFile.started_journal(edit self) -> edit Journal fails io.Error {
-  if @journal is none {
-    origin = Origin {
-      page_size: @committed.page_size,
-      page_count: @committed.space.page_count,
-      old_stamp: @committed.stamp,
-      new_stamp: new_stamp(),
-    }
+// Does nothing if the change has a journal already.
+fn DataFile.start_journal(edit self) {
+  claim identical(@expendable, old @expendable)
 
-    @journal = Journal.create(journal_path(@folder), data_path(@folder), origin)
+  if @journal is not none { return }
+  origin = Origin {
+    page_size: @committed.page_size,
+    page_count: @committed.space.page_count,
+    old_stamp: @committed.stamp,
+    new_stamp: new_stamp(),
   }
 
+  @journal = Journal.create(journal_path(@folder), data_path(@folder), origin)
+}
+
+fn DataFile.started_journal(self) -> read Journal {
   @journal else panic("the journal was just started")
 }
 
@@ -144,7 +231,9 @@ fn DataFile.started_journal(edit self) -> edit Journal fails io.Error {
 // bytes were cut from the file, which includes any that an earlier run was killed too soon to cut.
 pub fn DataFile.commit(edit self, take pages: Map<PageId, Page>, header: Header) -> Size {
   claim before io.remove(_, _) {
-    after DataFile.write(_, _) returned _ { io.File.sync returned _ }
+    after DataFile.write(_, _) returned _ {
+      any io.File.sync(file) returned _ { file.name == old @file.name }
+    }
   }
 
   claim before DataFile.cut_to(_, size) {
@@ -153,7 +242,11 @@ pub fn DataFile.commit(edit self, take pages: Map<PageId, Page>, header: Header)
 
   claim never uses io.File.resize except [DataFile.cut_to, Journal.cut_back]
 
+  // The next change saves its pages afresh.
+  claim @committed == old @committed or @expendable.is_empty()
+
   if @journal is not none or not pages.is_empty() or header != @committed {
+    @start_journal()
     stamped = Header { ..header, stamp: @started_journal().origin.new_stamp }
     pages[header_page] = :header(stamped)
     @write(pages)
@@ -195,7 +288,9 @@ pub fn DataFile.roll_back(self) { recover(@folder) }
 // It opens both files anew, since a handle is of no use once a sync through it has failed.
 fn recover(folder: Path) {
   claim before io.remove(_, _) {
-    after io.File.write_at(_, _, _) returned _ { io.File.sync returned _ }
+    after io.File.write_at(written, _, _) returned _ {
+      any io.File.sync(file) returned _ { file.name == written.name }
+    }
   }
 
   if not io.exists(journal_path(folder)) { return }

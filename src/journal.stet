@@ -30,13 +30,23 @@ pub fn Journal.open(path: Path) -> Journal? {
 
 // Adds pages, each with its number, and waits until the whole journal is on the disk.
 pub fn Journal.save(self, pages: [(PageId, List<u8>)]) {
-  claim if succeeds { io.File.add returned _ }
   claim if succeeds {
-    after io.File.add(_, _) returned _ { io.File.sync returned _ }
+    any io.File.add(file, added) returned _ {
+      file.name == @file.name
+        and added == pages.flat_map(page => record_of(@origin, page.0, page.1))
+    }
+  }
+
+  claim if succeeds {
+    after io.File.add(_, _) returned _ {
+      any io.File.sync(file) returned _ { file.name == @file.name }
+    }
   }
 
   var records = List<u8>()
-  for (id, contents) in pages {
+  for at, (id, contents) in pages {
+    invariant records == pages[..at].flat_map(page => record_of(@origin, page.0, page.1))
+
     start = records.size
     records.put_le32(u32(id))
     records.extend(contents)
@@ -51,6 +61,11 @@ pub fn Journal.save(self, pages: [(PageId, List<u8>)]) {
     @cut_back(size_before) catch _ {}
     fail failure
   }
+}
+
+spec fn record_of(origin: Origin, id: PageId, contents: [u8]) -> [u8] {
+  body = u32(id).le_bytes() + contents
+  body + crc.crc32c_of(u32.wrap(origin.new_stamp), body).le_bytes()
 }
 
 // After a failed sync, records read back though no later sync will save them. A recovery would

@@ -17,6 +17,9 @@ import ./shrink
 import ./tables { TableError }
 import ./tree { KeyRange }
 
+// No command spares the journal a page unless it was free at the last commit.
+claim never uses data_file.DataFile.skip_journal_for except [pager.Pager.add]
+
 type NoSuchRow { key: Int }
 
 fn run(store: Path, command: Command) {

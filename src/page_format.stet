@@ -42,6 +42,8 @@ pub fn overflow_capacity(page_size: PageSize) -> Size { capacity(page_size) - po
 fn checksum(id: PageId, body: [u8]) -> u32 { crc.crc32c(u32(id), body) }
 
 pub fn encode(page: Page, id: PageId, page_size: PageSize) -> List<u8> {
+  claim result.size == page_size
+
   var out = List<u8>()
   out.reserve(page_size)
   put_page(edit out, page)

@@ -114,6 +114,10 @@ fn Pager.make_dirty(edit self, id: PageId) {
 
 // Puts a page in the lowest hole, or else at the end of the file, and returns its number.
 pub fn Pager.add(edit self, take page: Page) -> PageId {
+  claim before DataFile.skip_journal_for(_, spared) {
+    last PointerMap.was_free(_, _, spared) returned true
+  }
+
   id = @map.allocate(@file)
   if @map.was_free(@file, id) { @file.skip_journal_for(id) }
   @dirty[id] = page
