@@ -9,6 +9,7 @@ import ./fingerprint
 import ./layout { PageId, PageSize, header_page }
 import ./page { Header, Page, Space, damaged }
 import ./pointer_map { PointerMap }
+import ./saved_map { Entry }
 
 pub const default_cache_bytes = 16 << 20
 
@@ -91,6 +92,8 @@ pub fn Pager.fetch(self, id: PageId) -> Page {
   @file.read(id)
 }
 
+spec fn Pager.cached(self, id: PageId) -> Page? { @dirty.get(id) else @clean.get(id) }
+
 // Passes a page to `inspect`, and keeps it in the cache.
 pub fn Pager.look<R: Owned, E>(edit self, id: PageId, inspect: fn(Page) -> R fails E) -> R {
   if @dirty.get(id) is some(page) { return inspect(page) }
@@ -109,6 +112,10 @@ pub fn Pager.change<R: Owned, E>(edit self, id: PageId, update: fn(edit Page) ->
 }
 
 fn Pager.make_dirty(edit self, id: PageId) {
+  claim identical(@map, old @map)
+  claim if succeeds and (old self).cached(id) is some(page) { @dirty.get(id) == page }
+  claim every other: PageId { other == id or @dirty.get(other) == (old @dirty).get(other) }
+
   if not @dirty.has(id) { @dirty[id] = @clean.swap_remove(id) else @fetch(id) }
 }
 
@@ -117,6 +124,27 @@ pub fn Pager.add(edit self, take page: Page) -> PageId {
   claim before DataFile.skip_journal_for(_, spared) {
     last PointerMap.was_free(_, _, spared) returned true
   }
+
+  // It replaces no page that's in use, in the map or in the cache.
+  claim every saved: List<Entry> {
+    if succeeds and @map.saved.could_be(saved) {
+      (old @map).entry_given(saved, result) is not :owned(_)
+    }
+  }
+
+  claim if succeeds {
+    @dirty.get(result) == old page and @map.changes.has(result) and result != header_page
+  }
+
+  claim every other: PageId {
+    if succeeds and other != result {
+      @cached(other) == (old self).cached(other)
+        and @map.changes.get(other) == (old @map).changes.get(other)
+    }
+  }
+
+  claim @map.saved.follows((old @map).saved)
+  claim if old @map.space.free_count > 0 { @map.space.page_count == old @map.space.page_count }
 
   id = @map.allocate(@file)
   if @map.was_free(@file, id) { @file.skip_journal_for(id) }
@@ -127,6 +155,22 @@ pub fn Pager.add(edit self, take page: Page) -> PageId {
 
 // Frees a page, and returns what it held.
 pub fn Pager.remove(edit self, id: PageId) -> Page {
+  claim if succeeds {
+    (old self).cached(id) == result
+      or ((old self).cached(id) is none
+        and any DataFile.read(_, read) returned found { read == id and found == result })
+  }
+
+  claim if succeeds { @map.changes.get(id) == :free and @map.space.free_count > 0 }
+  claim every other: PageId {
+    if other != id {
+      @cached(other) == (old self).cached(other)
+        and @map.changes.get(other) == (old @map).changes.get(other)
+    }
+  }
+
+  claim @map.saved.follows((old @map).saved) and @map.space.page_count == old @map.space.page_count
+
   @map.release(@file, id)
   page = @dirty.swap_remove(id) else @clean.swap_remove(id) else @fetch(id)
   if id >= @file.committed.space.page_count { @dirty[id] = :blank }
@@ -137,19 +181,70 @@ pub fn Pager.remove(edit self, id: PageId) -> Page {
 // Moves a page that's in use to an earlier hole, and repairs the one pointer to it. Taking the
 // lowest hole means that a shrink never moves a page twice.
 pub fn Pager.move_to_lowest_hole(edit self, from: PageId) {
+  // The page is the same in its new place, and the map has it there and not in its old one.
+  claim if succeeds {
+    any Pager.remove(_, removed) returned page {
+      any Pager.add(_, _) returned to {
+        removed == from and to < from and @dirty.get(to) == page and @map.changes.get(from) == :free
+      }
+    }
+  }
+
+  claim if succeeds { @map.space.page_count == old @map.space.page_count }
+
+  // Its owner points to the new place and not to the old, and the map names that owner.
+  claim if succeeds {
+    any Pager.verified_owner(_, _) returned owner {
+      any Pager.add(_, _) returned to {
+        @map.changes.get(to) == :owned(owner)
+          and @dirty.get(owner) is some(page)
+          and page.pointers().has(to)
+          and not page.pointers().has(from)
+      }
+    }
+  }
+
   owner = @verified_owner(from)
+  spec verified = @map
   page = @remove(from)
+  spec moved = page
   to = @add(page)  // The entries of the pages that it points to follow at the next `update_map`.
   if to >= from { fail damaged(header_page, pointer_map.too_few_holes) }
 
+  // The owner is in use, so it isn't the hole.
+  prove to != owner by {
+    saved_map.something_could_be(@map.saved)
+    spec saved = range_list(0, layout.max_page_count).map(id => @map.saved.known(id) else :absent)
+    prove @map.saved.could_be(saved)
+    prove verified.saved.could_be(saved)
+    prove owner == header_page or verified.entry_given(saved, owner) is :owned(_)
+  }
+
   // Unlike `change`, this doesn't have all of the owner's other pointers mapped again.
   @make_dirty(owner)
+  prove @dirty[owner].pointers().has(from)
   @dirty[owner] = @dirty[owner].repointed(from, to)
   @map.set_owner(@file, to, owner)
+  prove @dirty.get(to) == moved
+  prove @map.changes.get(from) == :free
+  prove @map.changes.get(to) == :owned(owner)
+  prove @dirty.get(owner) is some(repaired)
+    and repaired.pointers().has(to)
+    and not repaired.pointers().has(from)
 }
 
 // Returns a page's owner from the map, after making sure that it's in use and has the pointer.
 fn Pager.verified_owner(edit self, id: PageId) -> PageId {
+  claim if succeeds {
+    result != id and @cached(result) is some(page) and page.pointers().has(id)
+  }
+
+  claim every saved: List<Entry> {
+    if succeeds and @map.saved.could_be(saved) {
+      result == header_page or @map.entry_given(saved, result) is :owned(_)
+    }
+  }
+
   @update_map()
   if @map.owner(@file, id) is some(owner) and owner != id {
     // A page keeps its pointers when it's freed, so having the pointer isn't enough.
@@ -182,6 +277,8 @@ pub fn Pager.make_room(edit self) {
 }
 
 fn Pager.update_map(edit self) {
+  claim @map.space == old @map.space
+
   for id in replace(edit @unmapped, Set()) {
     for target in @dirty[id].pointers() { @map.set_owner(@file, target, id) }
   }

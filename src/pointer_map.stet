@@ -106,6 +106,16 @@ pub fn PointerMap.check_in_use(edit self, file: DataFile, id: PageId) -> ignorab
 
 // Use this for a page that no pointer has led to, so that the map is the only witness.
 pub fn PointerMap.is_surely_in_use(edit self, file: DataFile, id: PageId) -> Bool {
+  claim if succeeds and result and id != header_page {
+    SavedMap.verify_group_of(_, _, id) returned _
+  }
+
+  claim every saved: List<Entry> {
+    if succeeds and @saved.could_be(saved) {
+      result == (id == header_page or @entry_given(saved, id) is :owned(_))
+    }
+  }
+
   if id == header_page { return true }
   if @owner(file, id) is none { return false }
   @saved.verify_group_of(file, id)
@@ -123,6 +133,7 @@ pub fn PointerMap.was_free(edit self, file: DataFile, id: PageId) -> Bool {
 
 pub fn PointerMap.set_owner(edit self, file: DataFile, id: PageId, owner: PageId) {
   claim differ_only_at(old @changes, @changes, id) and @space == old @space
+  claim if succeeds and (old @changes).has(id) { @changes.get(id) == :owned(owner) }
   claim every saved: List<Entry> {
     if succeeds and @saved.could_be(saved) {
       (old self).entry_given(saved, id) is :owned(_) and @entry_given(saved, id) == :owned(owner)
@@ -136,7 +147,11 @@ pub fn PointerMap.set_owner(edit self, file: DataFile, id: PageId, owner: PageId
 
 pub fn PointerMap.release(edit self, file: DataFile, id: PageId) {
   claim differ_only_at(old @changes, @changes, id)
-  claim if succeeds { @changes.get(id) == :free }
+  claim if succeeds {
+    @changes.get(id) == :free and @space.free_count == old @space.free_count + 1
+  }
+
+  claim @space.page_count == old @space.page_count
 
   @check_in_use(file, id)
   @changes[id] = :free
@@ -255,11 +270,17 @@ pub fn PointerMap.drop_unused_end(edit self, file: DataFile) {
     }
   }
 
-  claim @space.page_count >= min(old @space.page_count, 1)
+  claim min(old @space.page_count, 1) <= @space.page_count <= old @space.page_count
+  claim if succeeds
+      and old @space.page_count > 1
+      and (old @changes).get(old @space.page_count - 1) == :free {
+    @space.page_count < old @space.page_count
+  }
 
   while @space.page_count > 1 {
     invariant @saved.follows((old self).saved)
-    invariant @space.page_count >= min(old @space.page_count, 1)
+    invariant min(old @space.page_count, 1) <= @space.page_count <= old @space.page_count
+    invariant @space.page_count < old @space.page_count or identical(@changes, old @changes)
     invariant every saved: List<Entry>, id: PageId {
       if @saved.could_be(saved) and (old self).entry_given(saved, id) is :owned(_) {
         @entry_given(saved, id) == (old self).entry_given(saved, id)
@@ -286,7 +307,8 @@ fn PointerMap.drop_last_page(edit self, file: DataFile) -> Bool {
     }
   }
 
-  claim @space.page_count >= 1
+  claim @space.page_count == old @space.page_count - Int(succeeds and result)
+  claim if succeeds and (old @changes).get(old @space.page_count - 1) == :free { result }
 
   id: PageId = @space.page_count - 1
   match @entry(file, id) {

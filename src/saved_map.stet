@@ -55,6 +55,7 @@ pub fn SavedMap.new(header: Header) -> SavedMap { SavedMap { header } }
 
 // A page that's called free may be overwritten or cut off, so that answer is checked first.
 pub fn SavedMap.entry(edit self, file: DataFile, id: PageId) -> Entry {
+  claim if succeeds and result is :free { SavedMap.verify_group_of(_, _, id) returned _ }
   claim every page, owners in @pages {
     (old @pages).get(page) == owners
       or any DataFile.read(_, read) returned :map(found) { read == page and found == owners }

@@ -32,9 +32,16 @@ fn compact(edit pager: Pager, max_moves: Size) -> Size {
   // It stops short of its limit only when no free page remains.
   claim if succeeds { result == max_moves or pager.space().free_count == 0 }
 
+  // Each move makes the file shorter, so shrinking comes to an end.
+  claim if succeeds {
+    pager.space().page_count <= (old pager).space().page_count - result
+  }
+
   var moves: Size = 0
   pager.drop_unused_end()
   while moves < max_moves and pager.space().free_count > 0 {
+    invariant pager.space().page_count <= (old pager).space().page_count - moves
+
     pager.move_to_lowest_hole(pager.space().page_count - 1)
     moves += 1
     pager.drop_unused_end()
