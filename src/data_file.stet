@@ -236,6 +236,11 @@ pub fn DataFile.commit(edit self, take pages: Map<PageId, Page>, header: Header)
     }
   }
 
+  // The pages that were written before this call are synced too.
+  claim before io.remove(_, _) {
+    old @journal is none or any io.File.sync(file) returned _ { file.name == old @file.name }
+  }
+
   claim before DataFile.cut_to(_, size) {
     io.remove returned _ and size == header.space.page_count * header.page_size
   }

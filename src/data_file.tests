@@ -72,6 +72,35 @@ test "a journal isn't applied to a data file that was restored from a backup" {
   expect io.read("db/data") == backup
 }
 
+test "nor is it applied because the header couldn't be read" {
+  create_with_four_pages()
+  backup = io.read("db/data")
+  _ = rewrite(4, 3)
+  abandon_a_change()
+  io.save("db/data", backup)
+  Fs.failing_calls = [each(0..30)]
+  expect holds(4, 1) fails _
+  Fs.failing_calls = []
+  expect io.read("db/data") == backup and io.exists("db/journal")
+}
+
+test "a change whose pages were all written before its commit lasts" {
+  create_with_four_pages()
+  var file = DataFile.open_to_change("db")
+  file.write(marked_pages(4, 2))
+  Disk.power_loss_after = each(0..10)
+  _ = file.commit(Map(), file.committed) catch io.Error(_) { 0 }
+  _ = take file
+  Disk.restart(each(0..6))
+  expect holds(4, 2) or holds(4, 1)
+}
+
+test "readers share the store" {
+  create_with_four_pages()
+  first = DataFile.open_to_read("db")
+  expect holds(4, 1) and first.read(1) == marked(1)
+}
+
 test "somebody else's files are left alone" {
   io.make_folders("db")
   io.save("db/journal", "Dear diary")

@@ -1,3 +1,4 @@
+import codec
 import system { FakeDisk }
 
 with Fs, Disk, FileInfo, FileControl = FakeDisk.new()
@@ -51,4 +52,12 @@ test "the remains of an earlier journal don't pass for part of this one" {
 
 test "a record of a page that the file didn't have is refused" {
   expect restored_from(journal_of(7, [(9, filled(1))])) fails io.Error { reason: :invalid, .. }
+}
+
+// A later version has to undo what this one left unfinished. It would take a journal that it can't
+// read for a torn one, and remove it.
+test "the journal's format stays the same" {
+  origin = "80000000" + "09000000" + "0500000000000000" + "0700000000000000" + "1b2ee3a8"
+  record = "08000000" + "01".repeat(128) + "b8e753c9"
+  expect codec.hex(journal_of(7, [(8, filled(1))])) == codec.hex("ebb-jn-1") + origin + record
 }

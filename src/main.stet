@@ -96,9 +96,16 @@ fn delete(store: Path, name: Str, ranges: [KeyRange]) {
 }
 
 fn run_shrink(store: Path, plan: Shrink) {
+  claim before shrink.step(_, max_moves, _) { max_moves == plan.pages }
+
+  // With --all, it only succeeds once a step has left no free page.
+  claim if succeeds and plan.all { last shrink.step returned report and report.free_pages == 0 }
+
   var total = report_step(store, plan.pages)
   if not plan.all { return }
   while total.free_pages > 0 {
+    invariant last shrink.step returned report and report.free_pages == total.free_pages
+
     // The lock isn't handed over in order, so without a pause we'd nearly always get it back.
     if tasks.sleep(plan.pause) is not :woke { fail io.error(store, :canceled) }
     total = total.followed_by(report_step(store, plan.pages))

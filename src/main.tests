@@ -147,6 +147,21 @@ test "shrink --all takes steps until no free page remains" with scenarios {
   })
 }
 
+test "shrink --all goes on to the last free page" with scenarios {
+  with_store(() => {
+    _ = ebb("load pets", "1\t{"x".repeat(300)}\n2\t{"y".repeat(300)}\n") + ebb("delete pets 1")
+    expect ebb("shrink --all --pages 1").lines() == [
+      "moved 1 page, returned 128 bytes, 2 free pages left",
+      "moved 1 page, returned 128 bytes, 1 free page left",
+      "moved 1 page, returned 128 bytes, 0 free pages left",
+      "in all: moved 3 pages, returned 384 bytes, 0 free pages left",
+    ]
+
+    expect ebb("shrink --all")
+      .ends_with("in all: moved 0 pages, returned 0 bytes, 0 free pages left\n")
+  })
+}
+
 test "other commands go on between the steps of a shrink" with scenarios {
   with_holes(() => {
     shrinking = start_command("db shrink --all --pages 1 --pause 1s")
@@ -166,6 +181,12 @@ test "a command that runs beside a shrink acts as if they took turns" with scena
   other = each("db shrink --pages 3", "db put pets 7 cat", "db delete pets 59", "db scan pets")
   (first, second) = if each(false, true) { ("db shrink", other) } else { (other, "db shrink") }
   with_holes(() => check_concurrent(first, second, reads: ["db scan pets", "db check", "db stats"]))
+}
+
+test "of two inits at the same time, one makes the store" with scenarios {
+  scenarios.run(main, autostart: false, () => {
+    check_concurrent("db init", "db init --page-size 128", reads: ["db stats"])
+  })
 }
 
 type Name = pets | vets

@@ -2,7 +2,7 @@
 import ./pager { Pager, changing, default_cache_bytes }
 
 // Shrinking has finished when `free_pages` is 0.
-pub data Report { pages_moved: Int, bytes_returned: Int, free_pages: Int }
+pub data Report { pages_moved: Int, bytes_returned: Int, free_pages: Size }
 
 pub fn Report.followed_by(self, next: Report) -> Report {
   Report {
@@ -15,7 +15,7 @@ pub fn Report.followed_by(self, next: Report) -> Report {
 // Takes one step, which is one transaction. Free pages at the end are cut off without being moved,
 // so they don't count toward the limit.
 pub fn step(store: Path, max_moves: Size, cache_bytes: Size = default_cache_bytes) -> Report {
-  var pages_moved = 0, free_pages = 0
+  var pages_moved = 0, free_pages: Size = 0
   bytes_returned = changing(store, cache_bytes, (edit pager) => {
     pages_moved = compact(edit pager, max_moves)
     free_pages = pager.space().free_count
