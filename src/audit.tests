@@ -1,7 +1,7 @@
 import io
 import system { FakeDisk }
 import ./data_file
-import ./page { Damaged, Row }
+import ./page { Branch, Damaged, Row }
 import ./page_format
 import ./pager { changing, reading }
 
@@ -55,6 +55,30 @@ test "a wrong tree is found" {
 
   row = Row { key: 1, value: :short([]) }
   expect finding_after(4, (edit page) => page = :leaf([row, row])) == "4 has the key 1 out of order"
+  expect finding_after(5, (edit page) => page = :leaf([row])) == "5 has the key 1 out of order"
+}
+
+test "leaves at different depths, and a tree that's too deep, are found" {
+  data_file.create("db", 128)
+  levels = each(2, 32)
+  changing("db", (edit pager) => {
+    tables.create(edit pager, "t")
+    var top = pager.add(:leaf([]))
+    for level in 1..=levels {
+      children: List<PageId> = [top, pager.add(:leaf([]))]
+      branch = Page.branch(Branch { keys: [level], children })
+      if level < levels {
+        top = pager.add(branch)
+      } else {
+        pager.change(2, (edit page) => page = branch)
+      }
+    }
+  })
+
+  expected = if levels == 2 { "has leaves at different depths" } else { tree.too_deep }
+  var problem = "none"
+  verify_store() catch Damaged(e) { problem = e.problem }
+  expect problem == expected
 }
 
 test "a header that's wrong about the free pages is found" {

@@ -1,3 +1,4 @@
+import file_details
 import system { FakeDisk }
 import ./page { Damaged, Overflow }
 
@@ -93,6 +94,13 @@ test "a change whose pages were all written before its commit lasts" {
   _ = take file
   Disk.restart(each(0..6))
   expect holds(4, 2) or holds(4, 1)
+}
+
+test "the journal of a private file is private" {
+  create_with_four_pages()
+  file_details.chmod("db/data", 0o600)
+  abandon_a_change()
+  expect file_details.metadata("db/journal", follow: false)?.mode == 0o600
 }
 
 test "readers share the store" {

@@ -62,3 +62,18 @@ test "nonsense with a good checksum is refused, or is a page that can be saved" 
     expect decode(encode(found, id, 128), id) == found
   }
 }
+
+test "a page whose counts would mislead the rest of the program is refused" {
+  space = Space { page_count: 2, free_count: 2, search_from: 1 }
+  header = Header { page_size: 128, stamp: 0, space, first_table: none, fingerprints: [] }
+  wrong: List<(PageId, Page)> = [
+    (0, :header(header)),
+    (1, :map(List.filled(29, none))),
+    (2, :branch(Branch { keys: [], children: [4] })),
+    (3, :leaf([Row { key: 1, value: :short(List.filled(51, u8(0))) }])),
+  ]
+
+  for (id, page) in wrong {
+    expect decode(encode(page, id, 128), id) fails Damaged { problem: "is malformed", .. }
+  }
+}

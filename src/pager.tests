@@ -83,6 +83,77 @@ test "a pointer to a free page is refused, since the page would be in use and co
   ) fails Damaged { page: 9, problem: "is in use, but the map says that it's free" }
 }
 
+fn overwrite(id: PageId, page: Page) {
+  io.open_to_write("db/data").write_at(id * 128, page_format.encode(page, id, 128))
+}
+
+fn call_free(id: PageId) {
+  slot = layout.map_slot(128, id)
+  var page = reading("db", pager => pager.fetch(slot.page))
+  if edit page is :map(owners) { owners[slot.index] = none }
+  overwrite(slot.page, page)
+}
+
+const disagreement = "and the map disagree about which pages are free"
+
+test "a group that matches its fingerprint doesn't vouch for the next" {
+  create_with_forty_pages()
+  changing("db", (edit pager) => { _ = pager.remove(9) })
+  call_free(42)
+  expect changing("db", (edit pager) => {
+    expect pager.add(piece(2)) == 9
+    pager.drop_unused_end()
+  }) fails Damaged { page: 0, problem: disagreement }
+}
+
+test "a header that counts too few free pages, or too many, is reported" {
+  create_with_forty_pages()
+  changing("db", (edit pager) => { _ = pager.remove(42) })
+  var header = reading("db", pager => pager.header())
+  header.space.free_count = 0
+  overwrite(0, :header(header))
+  expect changing("db", (edit pager) => pager.drop_unused_end()) fails Damaged {
+    page: 42,
+    problem: "is free in the map, but isn't counted",
+  }
+
+  header.space.free_count = 2
+  overwrite(0, :header(header))
+  expect changing("db", (edit pager) => for _ in 0..2 { _ = pager.add(piece(2)) }) fails Damaged {
+    page: 0,
+    problem: "counts more free pages than the map has",
+  }
+}
+
+test "pages that are added and dropped in one change are never written" {
+  create_with_forty_pages()
+  returned = changing("db", (edit pager) => {
+    for id in List.filled_by(30, _ => pager.add(piece(2))) { _ = pager.remove(id) }
+    pager.drop_unused_end()
+    expect pager.fetch(43) fails Damaged { problem: "is past the end of the store", .. }
+  })
+
+  expect returned == 0 and Fs.files["db/data"].size == 43 * 128
+}
+
+test "the cache is emptied when it's full" {
+  create_with_forty_pages()
+  changing(
+    "db",
+    cache_bytes: 4 * 128,
+    (edit pager) => for id in 2..32 {
+      if id % 2 == 0 {
+        pager.look(id, _ => {})
+      } else {
+        pager.change(id, (edit page) => page = piece(2))
+      }
+
+      pager.make_room()
+      expect pager.clean.size + pager.dirty.size <= 4
+    },
+  )
+}
+
 // With pages of 128 bytes, a group has every sixteenth page of the map.
 test "a wrong entry is noticed wherever it is in a group that has several pages" {
   data_file.create("db", 128)
@@ -90,12 +161,20 @@ test "a wrong entry is noticed wherever it is in a group that has several pages"
   changing("db", (edit pager) => for id in [40, 540, 1030] { _ = pager.remove(id) })
   changing("db", (edit pager) => { expect pager.add(piece(2)) == 40 })
 
-  map_page: PageId = each(32, 528, 1024)
-  var page = reading("db", pager => pager.fetch(map_page))
-  if edit page is :map(owners) { owners[29] = none }
-  io.open_to_write("db/data").write_at(map_page * 128, page_format.encode(page, map_page, 128))
+  call_free(each(62, 558, 1054))
   expect changing("db", (edit pager) => { _ = pager.add(piece(2)) }) fails Damaged {
     page: 0,
-    problem: "and the map disagree about which pages are free",
+    problem: disagreement,
   }
+}
+
+test "checking a fingerprint reads only its own group, and only once" {
+  data_file.create("db", 128)
+  changing("db", (edit pager) => for _ in 0..1100 { _ = pager.add(piece(1)) })
+  changing("db", (edit pager) => for id in 40..60 { _ = pager.remove(id) })
+  changing("db", (edit pager) => {
+    before = Disk.read_at.calls.size
+    for _ in 0..20 { _ = pager.add(piece(2)) }
+    expect Disk.read_at.calls.size - before == 3  // These are pages 32, 528 and 1024.
+  })
 }
