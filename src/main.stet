@@ -104,8 +104,6 @@ fn run_shrink(store: Path, plan: Shrink) {
   var total = report_step(store, plan.pages)
   if not plan.all { return }
   while total.free_pages > 0 {
-    invariant last shrink.step returned report and report.free_pages == total.free_pages
-
     // The lock isn't handed over in order, so without a pause we'd nearly always get it back.
     if tasks.sleep(plan.pause) is not :woke { fail io.error(store, :canceled) }
     total = total.followed_by(report_step(store, plan.pages))

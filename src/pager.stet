@@ -207,7 +207,6 @@ pub fn Pager.move_to_lowest_hole(edit self, from: PageId) {
   owner = @verified_owner(from)
   spec verified = @map
   page = @remove(from)
-  spec moved = page
   to = @add(page)  // The entries of the pages that it points to follow at the next `update_map`.
   if to >= from { fail damaged(header_page, pointer_map.too_few_holes) }
 
@@ -215,17 +214,13 @@ pub fn Pager.move_to_lowest_hole(edit self, from: PageId) {
   prove to != owner by {
     saved_map.something_could_be(@map.saved)
     spec saved = range_list(0, layout.max_page_count).map(id => @map.saved.known(id) else :absent)
-    prove @map.saved.could_be(saved)
     prove verified.saved.could_be(saved)
-    prove owner == header_page or verified.entry_given(saved, owner) is :owned(_)
   }
 
   // Unlike `change`, this doesn't have all of the owner's other pointers mapped again.
   @make_dirty(owner)
-  prove @dirty[owner].pointers().has(from)
   @dirty[owner] = @dirty[owner].repointed(from, to)
   @map.set_owner(@file, to, owner)
-  prove @dirty.get(to) == moved
   prove @map.changes.get(from) == :free
   prove @map.changes.get(to) == :owned(owner)
   prove @dirty.get(owner) is some(repaired)

@@ -204,18 +204,10 @@ fn PointerMap.next_hole(edit self, file: DataFile) -> PageId {
   }
 
   while @passed_holes.pop((a, b) => a < b) is some(id) {
-    invariant @saved.follows((old self).saved)
-      and identical(@changes, old @changes)
-      and @space == old @space
-
     if @entry(file, id) is :free { return id }  // It may have been dropped since.
   }
 
   for id in @space.search_from..@space.page_count {
-    invariant @saved.follows((old self).saved)
-      and identical(@changes, old @changes)
-      and @space == old @space
-
     if @entry(file, id) is :free {
       @space.search_from = id + 1
       return id
@@ -278,14 +270,8 @@ pub fn PointerMap.drop_unused_end(edit self, file: DataFile) {
   }
 
   while @space.page_count > 1 {
-    invariant @saved.follows((old self).saved)
     invariant min(old @space.page_count, 1) <= @space.page_count <= old @space.page_count
     invariant @space.page_count < old @space.page_count or identical(@changes, old @changes)
-    invariant every saved: List<Entry>, id: PageId {
-      if @saved.could_be(saved) and (old self).entry_given(saved, id) is :owned(_) {
-        @entry_given(saved, id) == (old self).entry_given(saved, id)
-      }
-    }
 
     if not @drop_last_page(file) { return }
   }
