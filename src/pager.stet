@@ -67,6 +67,12 @@ fn Pager.open_to_change(folder: Path, cache_bytes: Size) -> Pager {
 }
 
 fn Pager.commit(edit self) -> Size {
+  // The header gets the counts that the map's claims are about, and the file is cut to those.
+  claim before DataFile.commit(_, _, header) {
+    header.space.page_count == old @map.space.page_count
+      and header.space.free_count == old @map.space.free_count
+  }
+
   @update_map()
   for id, owners in @map.changed_pages(@file) { @dirty[id] = :map(owners) }
   header = Header { ..@header(), space: @map.space_to_save(), fingerprints: @map.fingerprints }
