@@ -8,6 +8,7 @@ import system
 import tasks
 import ./audit
 import ./data_file { OpenError }
+import ./journal
 import ./options { Command, Options, Scan, Shrink }
 import ./page { Damaged }
 import ./pager { changing, reading }
@@ -19,6 +20,15 @@ import ./tree { KeyRange }
 
 // No command spares the journal a page unless it was free at the last commit.
 claim never uses data_file.DataFile.skip_journal_for except [pager.Pager.add]
+
+// Only these functions write in place or cut a file, so no command can go around the journal.
+claim never uses io.File.write_at except [data_file.DataFile.write, data_file.undo]
+
+claim never uses io.File.resize except [
+  data_file.DataFile.cut_to,
+  data_file.undo,
+  journal.Journal.cut_back,
+]
 
 type NoSuchRow { key: Int }
 
