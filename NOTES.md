@@ -7,6 +7,11 @@
   during a step. Do readers have to go on during one?
 - "No free page remains" is taken to be about whole pages. A shrink doesn't repack pages that are
   partly full, though a deletion merges those that fall below half.
+- A lost write of the map or the header is noticed before it costs a page. A lost write of a table's
+  own page is only found by `check`: the old page may point to a freed one, which is then reused or
+  cut off. Noticing that would take a read of the whole store in each step. Is that wanted?
+- Nothing mends a damaged store. Its rows can be copied out by `scan` and `load`. Is a command that
+  rebuilds the map wanted?
 
 ## Rules that must always hold
 1. Every row reads the same after any step of a shrink.
@@ -27,7 +32,13 @@
 - A command that fails on a disk error just as it commits may have made its change, in full.
 - A step needs room for its journal, which is a few pages for each move at most. On a full disk it
   fails and changes nothing, and a smaller `--pages` needs less.
-- A shrink trusts the map about which pages are free. Only `check` reads the whole store.
+- If the map and the header disagree about which pages are free, a shrink or a put that would rely
+  on that part of the map fails, and changes nothing. Reads still work.
+- In two cases a change first reads the whole store, as `check` does, and fails if it's damaged: the
+  file is longer than its header says, or the first version of ebb last changed it and left free
+  pages. That version can still use a store that this one has changed.
+- A change holds in memory the pages of the map that it has used, and the entries that it has
+  changed.
 - A range includes both of its ends, and is empty if they're the wrong way round. Deleting a key
   that isn't there is no error, but getting one is.
 - `load` holds all of its input in memory before it locks the store. One bad line refuses it all,
@@ -40,3 +51,6 @@
   killed change, is refused. In that one case, remove the journal by hand.
 - The disk is assumed not to damage bytes beside those being written, and to keep a synced journal
   intact. A record that fails its checksum is taken for the journal's torn end.
+- When a sync of the journal fails, what it was to save is cut off again. Rule 2 doesn't cover three
+  faults together: that sync fails, a kill or another error leaves those records there, and then a
+  power cut garbles a page as the recovery writes it.

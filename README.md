@@ -52,36 +52,74 @@ In one trial with ten million rows (1.1 GB), a load took 5 s. With half of them 
 20 ms, and `shrink --all` returned 550 MB in 3 s.
 
 ## What's proved
-These are about single functions. That they add up to a correct store is only tested.
+These hold for one transaction, and take the saved map as it was read. That the transactions add up
+to a correct store is only tested.
+
+**Pages in use.** Here a page is in use if the map says so. That the map matches the real pointers is
+only tested.
+- A page that's in use is never handed out for new contents, and nor is the header or a page of the
+  map. The file doesn't grow while it counts a free page. That every hole gets found is only tested.
+- No page that's in use is dropped from the end, and the count of pages that a commit cuts the file
+  to takes in all of them.
+- If the count of free pages was right at the last commit, it's right after every change to the map,
+  and it's the count that's saved. When it's 0, no page is free.
+- The pages of the map that are made for a commit have each changed entry, and each other entry that
+  was read is as it was. That they reach the file is only tested.
+- Each page's entry is in a page before it, and no two pages share an entry.
+
+**Shrinking**
+- A move puts the same page in an earlier place and frees the old one. Its owner then points to the
+  new place and not to the old, and the map names that owner. That the entries of the pages below it
+  follow is only tested.
 - Repairing a page changes each pointer to the moved page, and no other pointer, key or byte of a
   value. That the program knows of every pointer that a page can hold is only tested.
-- A step makes no more moves than its limit, and counts them truly. It stops short of the limit only
-  when the count of free pages is 0. That this count is right is only tested.
-- A page is dropped from the end only if the map has just said that it's free, or it's a page of the
-  map. Each page's entry is in a page before it, and no two pages share an entry.
-- Each batch of pages is written only after a sync of the journal. A commit or a recovery syncs what
-  it wrote before it removes the journal. A commit cuts the file only after that, to the size in the
-  header. That the right pages are in the journal, and the right files are synced, is only tested.
-- Splitting a node of a tree, or joining two, keeps all of their rows and children in order.
+- A step makes no more moves than its limit, counts them truly, and drops a page for each. It stops
+  short of the limit only when the count of free pages is 0, and `--all` only succeeds after a step
+  that reports 0.
+- A cut counts the bytes that the file really lost. That the counts are printed rightly is only
+  tested.
+
+**The journal**
+- No byte of a committed page is overwritten until that page has been read from the file, added to
+  the journal and synced there. Only a page that was free at the last commit is spared, and no page
+  is saved again once it's been overwritten. Each record's checksum takes in the change's stamp.
+- A recovery syncs the journal before it writes. That it reads the records back, and puts each one in
+  its place, is only tested.
+- A commit or a recovery syncs the file that it wrote before it removes the journal. A commit cuts
+  the file only after that, and syncs the cut. What a crash leaves on a disk is only tested.
+
+**Trees**
+- Splitting a node, or joining two, keeps all of their rows and children in order. The rest of the
+  trees' work, and the bytes that a page is written as, are only tested.
 
 ## What's checked as it runs
 - Each page that's read, and each record of the journal, has to match its checksum.
-- Before a move, the owner that the map names has to be in use and to hold the pointer.
-- A page that the map says is free can't be changed or freed again.
+- Before a page that the map calls free is reused or cut off, that part of the map has to match a
+  32-bit fingerprint in the header. That's how a write that the disk lost is noticed. Keeping the
+  fingerprints up to date is only tested.
+- If the file is longer than its header says, the whole store is checked before it's changed.
+- Before a move, the owner that the map names has to be in use and to hold the pointer, and its part
+  of the map has to match its fingerprint.
+- A page that the map says is free can't be changed or freed again, and a changed page can't point
+  to it.
 
 ## What's only tested
 - Rows read the same, the map is exact and the report is true after every step, on generated
   commands that are compared with a plain Map.
 - A change is made in full or not at all, with a kill, a power cut or a disk error at each file
   operation, and again during recovery. A script also kills the real program as it shrinks.
+- After the map loses a write, each change is refused or else keeps every row.
 - Commands that run at the same time act as if they took turns.
 - A damaged page causes no panic and no endless loop.
+- A store that the first version saved can still be read and shrunk.
 
 ## The code
 From the bottom up, in src/:
 - `layout`, `page` and `page_format` say where pages are, what they hold and how they're written.
 - `journal` and `data_file` make a change atomic. Nothing else may touch a file.
-- `pager` caches, allocates and moves pages, and keeps the pointer map.
+- `saved_map` reads the pointer map and checks it by `fingerprint`. `pointer_map` changes it, and
+  hands out free pages.
+- `pager` caches, adds and moves pages, and tells the map who points to each.
 - `values`, `node`, `tree` and `tables` store the rows.
-- `shrink` takes a step, and `audit` is the `check` command.
+- `shrink` takes a step. `audit` is the `check` command, which the pager also runs when in doubt.
 - `options`, `row_text` and `main` are the command line.
