@@ -28,7 +28,8 @@
 - A step's limit counts only moves. Free pages at the end are cut off whatever the limit, even 0.
 - The bytes returned are how much shorter the file became, so they include pages of the map that are
   no longer needed.
-- A kill just after a step commits can leave the file uncut. The next shrink or other change cuts it.
+- A kill just after a step commits can leave the file uncut. The next shrink or other change cuts
+  it.
 - A command that fails on a disk error just as it commits may have made its change, in full.
 - A step needs room for its journal, which is a few pages for each move at most. On a full disk it
   fails and changes nothing, and a smaller `--pages` needs less.

@@ -55,8 +55,8 @@ In one trial with ten million rows (1.1 GB), a load took 5 s. With half of them 
 These hold for one transaction, and take the saved map as it was read. That the transactions add up
 to a correct store is only tested.
 
-**Pages in use.** Here a page is in use if the map says so. That the map matches the real pointers is
-only tested.
+**Pages in use.** Here a page is in use if the map says so. That the map matches the real pointers
+is only tested.
 - A page that's in use is never handed out for new contents, and nor is the header or a page of the
   map. The file doesn't grow while it counts a free page. That every hole gets found is only tested.
 - No page that's in use is dropped from the end, and the count of pages that a commit cuts the file
@@ -83,8 +83,8 @@ only tested.
 - No byte of a committed page is overwritten until that page has been read from the file, added to
   the journal and synced there. Only a page that was free at the last commit is spared, and no page
   is saved again once it's been overwritten. Each record's checksum takes in the change's stamp.
-- A recovery syncs the journal before it writes. That it reads the records back, and puts each one in
-  its place, is only tested.
+- A recovery syncs the journal before it writes. That it reads the records back, and puts each one
+  in its place, is only tested.
 - A commit or a recovery syncs the file that it wrote before it removes the journal. A commit cuts
   the file only after that, and syncs the cut. What a crash leaves on a disk is only tested.
 
