@@ -161,3 +161,15 @@ test "those faults reach every change that a commit and a recovery make" {
   abandoned = Fs.changes_tried
   expect holds(4, 1) and 4 < Fs.changes_tried - abandoned <= 10
 }
+
+test "a change that cuts the file lasts, though its folder is renamed on the way" {
+  create_with_four_pages()
+  var file = DataFile.open_to_change("db")
+  file.write(marked_pages(2, 2))
+  io.rename("db", "moved")
+  space = Space { ..file.committed.space, page_count: 3 }
+  expect file.commit(Map(), Header { ..file.committed, space }) == 2 * 4096
+  _ = take file
+  io.rename("moved", "db")
+  expect holds(2, 2)
+}
