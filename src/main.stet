@@ -30,6 +30,27 @@ claim never uses io.File.resize except [
   journal.Journal.cut_back,
 ]
 
+// A folder can be renamed at any time, so its files are reached through a handle and not by a path.
+claim never uses files except [
+  io.Folder.open_or_create,
+  io.Folder.open_to_edit,
+  io.Folder.open_to_read,
+  io.Folder.create_new,
+  io.Folder.exists,
+  io.Folder.lock,
+  io.Folder.open,
+  io.Folder.open_to_write,
+  io.Folder.remove,
+  io.Folder.save_new,
+  io.Folder.sync,
+  io.File.add,
+  io.File.read_exact,
+  io.File.resize,
+  io.File.size,
+  io.File.sync,
+  io.File.write_at,
+]
+
 type NoSuchRow { key: Int }
 
 fn run(store: Path, command: Command) {

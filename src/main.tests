@@ -1,8 +1,10 @@
 // These tests run the real main on a simulated machine.
+import io
 import server/scenarios {
   CommandResult, check_all_or_nothing, check_concurrent, read_file_bytes, run_command,
   start_command, write_file,
 }
+import sim
 import ./fingerprint
 import ./page_format
 
@@ -186,6 +188,44 @@ test "a command that runs beside a shrink acts as if they took turns" with scena
 test "of two inits at the same time, one makes the store" with scenarios {
   scenarios.run(main, autostart: false, () => {
     check_concurrent("db init", "db init --page-size 128", reads: ["db stats"])
+  })
+}
+
+// Returns what a user can see of a store, which has to be sound.
+fn contents_of(store: Str) -> List<Text> {
+  expect run_command("{store} check") == CommandResult { stdout: "ok\n" }
+  ["stats", "scan pets"].map(command => run_command("{store} {command}").stdout)
+}
+
+fn copy_store(from: Str, to: Str) {
+  io.make_folders("./{to}")
+  write_file("{to}/data", read_file_bytes("{from}/data") else panic("the data file is missing"))
+}
+
+test "a command changes just one store, in full, whenever another takes its folder's name"
+    with scenarios {
+  with_holes(() => {
+    command = each("shrink", "delete-range pets 42 55")
+    before = contents_of("db")
+    for name in ["other", "undisturbed"] { copy_store("db", name) }
+    expected = run_command("undisturbed {command}")
+    after = contents_of("undisturbed")
+
+    operation = each(1..=150)
+    (outcome, swapped) = sim.pause_at_file_operation(
+      operation,
+      1m,
+      () => run_command("db {command}"),
+      _ => {
+        io.rename("db", "moved")
+        io.rename("other", "db")
+      },
+    )
+
+    expect outcome == expected
+    if swapped is none { return }
+    expect operation < 150  // So no operation was left out.
+    expect [contents_of("db"), contents_of("moved")].sorted() == [before, after].sorted()
   })
 }
 
