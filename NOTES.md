@@ -46,6 +46,8 @@
   and a key's last line wins.
 - Readers share the store, and a writer has it alone. A command waits its turn with no time limit,
   and waiters aren't served in order. So a `scan` whose output isn't being read holds up writers.
+- A command, or a step of a shrink, keeps to the folder that it opened, even if that's renamed while
+  it runs or waits. STORE may be a link, but STORE/data may not.
 - A table's name can't be empty or have ASCII control characters.
 - Deleted rows aren't wiped. Their bytes may stay in free pages until those are reused or cut off.
 - A journal that's beside another version of the data file, as after restoring a backup over a

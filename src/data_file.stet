@@ -12,6 +12,8 @@ import ./layout { PageId, PageSize, header_page }
 import ./page { Header, Page, Space, damaged }
 import ./page_format
 
+const data_name = "data"
+
 pub table OpenError | message: Str {
   no_store          | "there's no store there"
   already_exists    | "there's a store there already"
@@ -19,7 +21,7 @@ pub table OpenError | message: Str {
 }
 
 pub type DataFile {
-  folder: Path,
+  folder: io.Folder,
   file: io.File,
   lock: io.Lock,
   pub readonly committed: Header,
@@ -53,48 +55,54 @@ spec fn is_journaled(id: PageId) -> Bool {
   }
 }
 
-fn data_path(folder: Path) -> Path { "{folder}/data" }
-fn journal_path(folder: Path) -> Path { "{folder}/journal" }
-
 // Creates a store that has no tables.
-pub fn create(folder: Path, page_size: PageSize) {
+pub fn create(path: Path, page_size: PageSize) {
   space = Space { page_count: 1, free_count: 0, search_from: 1 }
   fingerprints = fingerprint.of_none(page_size)
   header = Header { page_size, stamp: new_stamp(), space, first_table: none, fingerprints }
-  io.make_folders(folder)
-  _lock = io.lock("{folder}/")
-  if io.exists(data_path(folder)) { fail OpenError.already_exists }
-  if io.exists(journal_path(folder)) { fail OpenError.foreign_journal }
-  io.save_new(data_path(folder), page_format.encode(:header(header), header_page, page_size))
+  folder = io.Folder.open_or_create(path)
+  _lock = folder.lock()
+  if folder.exists(data_name) { fail OpenError.already_exists }
+  if folder.exists(journal.file_name) { fail OpenError.foreign_journal }
+  folder.save_new(data_name, page_format.encode(:header(header), header_page, page_size))
 }
 
 fn new_stamp() -> u64 { Random.bytes(8).load_le64(0) }
 
 // Waits until nobody is changing the store. Other readers may have it open too.
-pub fn DataFile.open_to_read(folder: Path) -> DataFile {
-  lock = lock_store(folder, shared: true)
-  if io.exists(journal_path(folder)) {
+pub fn DataFile.open_to_read(path: Path) -> DataFile {
+  (folder, lock) = lock_store(path, shared: true)
+  if folder.exists(journal.file_name) {
     _ = take lock
-    return DataFile.open_to_change(folder)
+    return DataFile.open_to_change(path)
   }
 
-  file = io.open(data_path(folder))
+  file = folder.open(data_name)
   committed = read_header(file)
   DataFile { folder, file, lock, committed }
 }
 
 // Waits until nobody else has the store open, and undoes any change that was left unfinished.
-pub fn DataFile.open_to_change(folder: Path) -> DataFile {
-  lock = lock_store(folder, shared: false)
+pub fn DataFile.open_to_change(path: Path) -> DataFile {
+  (folder, lock) = lock_store(path, shared: false)
   recover(folder)
-  file = io.open_to_write(data_path(folder), create: false)
+  file = folder.open_to_write(data_name, create: false)
   committed = read_header(file)
   DataFile { folder, file, lock, committed }
 }
 
-fn lock_store(folder: Path, shared: Bool) -> io.Lock {
-  if not io.exists(data_path(folder)) { fail OpenError.no_store }
-  io.lock("{folder}/", shared: shared)
+// From here on a transaction keeps to this folder, whatever becomes of its path.
+fn lock_store(path: Path, shared: Bool) -> (io.Folder, io.Lock) {
+  folder = {
+    if shared { io.Folder.open_to_read(path) } else { io.Folder.open_to_edit(path) }
+  } catch e {
+    if e.reason is :missing | :not_folder { fail OpenError.no_store }
+    fail e
+  }
+
+  if not folder.exists(data_name) { fail OpenError.no_store }
+  lock = folder.lock(shared: shared)
+  (folder, lock)
 }
 
 fn read_header(file: io.File) -> Header {
@@ -204,7 +212,7 @@ fn DataFile.save_originals(edit self, ids: [PageId]) {
   needed = ids.filter(id => id < @committed.space.page_count and not @expendable.has(id))
   originals = needed.map(id => (id, read_bytes(@file, id, @committed.page_size)))
   @start_journal()
-  @started_journal().save(originals)
+  @started_journal().save(originals, @folder)
   @expendable.extend(needed)
 }
 
@@ -220,7 +228,7 @@ fn DataFile.start_journal(edit self) {
     new_stamp: new_stamp(),
   }
 
-  @journal = Journal.create(journal_path(@folder), data_path(@folder), origin)
+  @journal = Journal.create(@folder, data_name, origin)
 }
 
 fn DataFile.started_journal(self) -> read Journal {
@@ -230,22 +238,25 @@ fn DataFile.started_journal(self) -> read Journal {
 // Writes the last of the change's pages and its header, and makes the change last. Returns how many
 // bytes were cut from the file, which includes any that an earlier run was killed too soon to cut.
 pub fn DataFile.commit(edit self, take pages: Map<PageId, Page>, header: Header) -> Size {
-  claim before io.remove(_, _) {
+  claim before io.Folder.remove(_, _, _) {
     after DataFile.write(_, _) returned _ {
       any io.File.sync(file) returned _ { file.name == old @file.name }
     }
   }
 
   // The pages that were written before this call are synced too.
-  claim before io.remove(_, _) {
+  claim before io.Folder.remove(_, _, _) {
     old @journal is none or any io.File.sync(file) returned _ { file.name == old @file.name }
   }
 
   claim before DataFile.cut_to(_, size) {
-    io.remove returned _ and size == header.space.page_count * header.page_size
+    size == header.space.page_count * header.page_size
+      and any io.Folder.remove(folder, name, is_durable) returned _ {
+        folder.name == old @folder.name and name == journal.file_name and is_durable
+      }
   }
 
-  claim never uses io.File.resize except [DataFile.cut_to, Journal.cut_back]
+  claim never uses io.File.resize except [DataFile.cut_to, journal.cut_back]
 
   // The next change saves its pages afresh.
   claim @committed == old @committed or @expendable.is_empty()
@@ -263,7 +274,7 @@ pub fn DataFile.commit(edit self, take pages: Map<PageId, Page>, header: Header)
 
   // This is needed even with no journal. An earlier run may have removed its own and been killed
   // before that was on the disk, and a power cut would then undo a change that we've built on.
-  io.remove(journal_path(@folder))
+  @folder.remove(journal.file_name)
   @cut_to(header.space.page_count * header.page_size)
 }
 
@@ -291,25 +302,25 @@ pub fn DataFile.roll_back(self) { recover(@folder) }
 
 // Undoes the change in the journal, if there is one. If this is interrupted, it can be run again.
 // It opens both files anew, since a handle is of no use once a sync through it has failed.
-fn recover(folder: Path) {
-  claim before io.remove(_, _) {
+fn recover(folder: io.Folder) {
+  claim before io.Folder.remove(_, _, _) {
     after io.File.write_at(written, _, _) returned _ {
       any io.File.sync(file) returned _ { file.name == written.name }
     }
   }
 
-  if not io.exists(journal_path(folder)) { return }
-  file = io.open_to_write(data_path(folder), create: false)
-  if Journal.open(journal_path(folder)) is some(journal) {
-    undo(journal, file)
+  if not folder.exists(journal.file_name) { return }
+  file = folder.open_to_write(data_name, create: false)
+  if Journal.open(folder) is some(journal) {
+    undo(journal, file, folder)
   } else {
     _ = read_header(file)  // If this isn't a store, then `journal` isn't ours to remove.
   }
 
-  io.remove(journal_path(folder))
+  folder.remove(journal.file_name)
 }
 
-fn undo(journal: Journal, file: io.File) {
+fn undo(journal: Journal, file: io.File, folder: io.Folder) {
   claim before io.File.write_at(_, _, _) { Journal.save returned _ }
 
   origin = journal.origin
@@ -318,7 +329,7 @@ fn undo(journal: Journal, file: io.File) {
   }
 
   // Its writer may have been killed before a sync, and we're about to rely on all of it.
-  journal.save([])
+  journal.save([], folder)
   journal.each_page((id, contents) => file.write_at(id * origin.page_size, contents))
   old_size = origin.page_count * origin.page_size
   if file.size() > old_size { file.resize(old_size) }

@@ -4,6 +4,8 @@ import crc
 import io
 import ./layout { PageCount, PageId, PageSize, checksum_bytes }
 
+pub const file_name = "journal"
+
 const magic = "ebb-jn-1"
 const origin_bytes = 36
 const id_bytes = 4
@@ -11,25 +13,25 @@ const id_bytes = 4
 // The file that a change began from. Its header has `old_stamp` until the change writes its own.
 pub data Origin { page_size: PageSize, page_count: PageCount, old_stamp: u64, new_stamp: u64 }
 
-pub type Journal { path: Path, file: io.File, pub readonly origin: Origin }
+pub type Journal { file: io.File, pub readonly origin: Origin }
 
-// Creates a journal that has the permissions of the file at `data_path`.
-pub fn Journal.create(path: Path, data_path: Path, origin: Origin) -> Journal {
-  file = io.create_new(path, replacing: data_path)
+// Creates a journal that has the permissions of the file named `data_name`.
+pub fn Journal.create(folder: io.Folder, data_name: Str, origin: Origin) -> Journal {
+  file = folder.create_new(file_name, replacing: data_name)
   file.add(encode_origin(origin))
-  io.sync_parent(path)
-  Journal { path, file, origin }
+  folder.sync()
+  Journal { file, origin }
 }
 
 // Returns none if the journal's start is torn. It was then never synced, and has nothing to undo.
-pub fn Journal.open(path: Path) -> Journal? {
-  file = io.open_to_write(path, create: false)
+pub fn Journal.open(folder: io.Folder) -> Journal? {
+  file = folder.open_to_write(file_name, create: false)
   origin = try decode_origin(try file.read_exact(0, origin_bytes))
-  Journal { path, file, origin }
+  Journal { file, origin }
 }
 
 // Adds pages, each with its number, and waits until the whole journal is on the disk.
-pub fn Journal.save(self, pages: [(PageId, List<u8>)]) {
+pub fn Journal.save(self, pages: [(PageId, List<u8>)], folder: io.Folder) {
   claim if succeeds {
     any io.File.add(file, added) returned _ {
       file.name == @file.name
@@ -58,7 +60,7 @@ pub fn Journal.save(self, pages: [(PageId, List<u8>)]) {
     @file.add(records)
     @file.sync()
   } catch failure {
-    @cut_back(size_before) catch _ {}
+    cut_back(folder, size_before) catch _ {}
     fail failure
   }
 }
@@ -71,8 +73,8 @@ spec fn record_of(origin: Origin, id: PageId, contents: [u8]) -> [u8] {
 // After a failed sync, records read back though no later sync will save them. A recovery would
 // write them over good pages, and have nothing to mend those with if a power cut tore its writes.
 // This opens the file anew, since a handle is of no use once a sync through it has failed.
-fn Journal.cut_back(self, size: Size) {
-  io.open_to_write(@path, create: false, durable: false).resize(size)
+fn cut_back(folder: io.Folder, size: Size) {
+  folder.open_to_write(file_name, create: false, durable: false).resize(size)
 }
 
 // Passes on each saved page. It stops at a torn record, since the pages from there on were never

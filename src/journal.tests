@@ -13,14 +13,15 @@ fn filled(mark: u8) -> List<u8> { List.filled(128, mark) }
 fn journal_of(stamp: u64, pages: Pages) -> List<u8> {
   io.remove("journal")
   origin = Origin { page_size: 128, page_count: 9, old_stamp: 5, new_stamp: stamp }
-  Journal.create("journal", "data", origin).save(pages)
+  folder = io.Folder.open_to_edit(".")
+  Journal.create(folder, "data", origin).save(pages, folder)
   io.read("journal")
 }
 
 // Returns the pages that a recovery would put back, or none if it would ignore the journal.
 fn restored_from(bytes: [u8]) -> Pages? {
   io.save("journal", bytes)
-  journal = try Journal.open("journal")
+  journal = try Journal.open(io.Folder.open_to_edit("."))
   var pages: Pages = []
   journal.each_page((id, contents) => pages.push((id, copy contents)))
   pages

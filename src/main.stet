@@ -24,11 +24,7 @@ claim never uses data_file.DataFile.skip_journal_for except [pager.Pager.add]
 // Only these functions write in place or cut a file, so no command can go around the journal.
 claim never uses io.File.write_at except [data_file.DataFile.write, data_file.undo]
 
-claim never uses io.File.resize except [
-  data_file.DataFile.cut_to,
-  data_file.undo,
-  journal.Journal.cut_back,
-]
+claim never uses io.File.resize except [data_file.DataFile.cut_to, data_file.undo, journal.cut_back]
 
 // A folder can be renamed at any time, so its files are reached through a handle and not by a path.
 claim never uses files except [
