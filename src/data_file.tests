@@ -173,3 +173,19 @@ test "a change that cuts the file lasts, though its folder is renamed on the way
   io.rename("moved", "db")
   expect holds(2, 2)
 }
+
+// A backup has this pair if it copies the journal during a shrink, and the data just after it.
+test "a journal isn't applied once its change has cut the file" {
+  create_with_four_pages()
+  var file = DataFile.open_to_change("db")
+  file.write(marked_pages(2, 2))
+  file_details.make_hard_link("db/journal", "kept")
+  space = Space { ..file.committed.space, page_count: 3 }
+  _ = file.commit(Map(), Header { ..file.committed, space })
+  _ = take file
+  io.rename("kept", "db/journal")
+
+  expect holds(2, 2) fails OpenError.foreign_journal
+  io.remove("db/journal")
+  expect holds(2, 2)
+}
