@@ -323,6 +323,13 @@ fn recover(folder: io.Folder) {
 fn undo(journal: Journal, file: io.File, folder: io.Folder) {
   claim before io.File.write_at(_, _, _) { Journal.save returned _ }
 
+  // The journal lacks the pages that a cut takes, so it's only applied to a file that has them all.
+  claim before io.File.write_at(written, _, _) {
+    any io.File.size(measured) returned size {
+      measured.name == written.name and size >= journal.origin.page_count * journal.origin.page_size
+    }
+  }
+
   origin = journal.origin
   if intact_stamp(file) is some(stamp) and stamp != origin.old_stamp and stamp != origin.new_stamp {
     fail OpenError.foreign_journal
