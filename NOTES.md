@@ -51,7 +51,10 @@
 - A table's name can't be empty or have ASCII control characters.
 - Deleted rows aren't wiped. Their bytes may stay in free pages until those are reused or cut off.
 - A journal that's beside another version of the data file, as after restoring a backup over a
-  killed change, is refused. In that one case, remove the journal by hand.
+  killed change, is refused. So is one beside a file that's shorter than when its change began, as
+  in a copy that was made during a shrink. Only in those cases, remove the journal by hand.
+- Copy or move the files inside STORE only while no command is changing it. `flock -s STORE cp …`
+  waits for that.
 - The disk is assumed not to damage bytes beside those being written, and to keep a synced journal
   intact. A record that fails its checksum is taken for the journal's torn end.
 - When a sync of the journal fails, what it was to save is cut off again. Rule 2 doesn't cover three

@@ -335,11 +335,14 @@ fn undo(journal: Journal, file: io.File, folder: io.Folder) {
     fail OpenError.foreign_journal
   }
 
+  // A file is only cut once its change is committed.
+  (size, old_size) = (file.size(), origin.page_count * origin.page_size)
+  if size < old_size { fail OpenError.foreign_journal }
+
   // Its writer may have been killed before a sync, and we're about to rely on all of it.
   journal.save([], folder)
   journal.each_page((id, contents) => file.write_at(id * origin.page_size, contents))
-  old_size = origin.page_count * origin.page_size
-  if file.size() > old_size { file.resize(old_size) }
+  if size > old_size { file.resize(old_size) }
   file.sync()
 }
 
