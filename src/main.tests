@@ -394,6 +394,36 @@ test "a put takes no hole once the map or the header has lost a write" with scen
   })
 }
 
+test "a leaf that lost a write can't free or claim another table's pages" with scenarios {
+  with_store(() => {
+    _ = ebb("create vets") + ebb("put pets 1 {"x".repeat(300)}")
+    lose_write(2, 128, "delete pets 1")
+    _ = ebb("put vets 1 {"y".repeat(300)}")  // This takes the pages that the old leaf points to.
+    expect_refused_as_damaged(each("delete pets 1", "put pets 1 a", "put pets 2 a", "drop pets"))
+    _ = ebb("shrink")
+    expect ebb("get vets 1") == "{"y".repeat(300)}\n"
+  })
+}
+
+test "a put doesn't go into a freed leaf by a branch that lost a write" with scenarios {
+  with_store(() => {
+    for key in 1..=6 { _ = ebb("put pets {key} {"x".repeat(50)}") }
+    lose_write(2, 128, "delete-range pets 5 6")
+    expect_refused_as_damaged("put pets 6 {"y".repeat(60)}")
+  })
+}
+
+test "a put doesn't go into another table by a root that has moved" with scenarios {
+  with_store(() => {
+    // The table's page is the first to move, and then its root.
+    _ = ebb("create vets") + ebb("drop pets") + ebb("shrink --pages 1")
+    lose_write(2, 128, "shrink --pages 1")
+    _ = ebb("create cats")
+    expect_refused_as_damaged("put vets 1 a")
+    expect ebb("scan cats") == ""
+  })
+}
+
 // It has the table pets, with the rows below, and pages 4 and 5 are free.
 const first_version: [u8] = embed "samples/first_version.data"
 
