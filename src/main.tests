@@ -6,6 +6,7 @@ import server/scenarios {
 }
 import sim
 import ./fingerprint
+import ./layout { PageId }
 import ./page_format
 
 // Runs a command that has to succeed on the store db, and returns what it prints.
@@ -421,6 +422,59 @@ test "a put doesn't go into another table by a root that has moved" with scenari
     _ = ebb("create cats")
     expect_refused_as_damaged("put vets 1 a")
     expect ebb("scan cats") == ""
+  })
+}
+
+type NearKey = Int where 0 <= it < 35
+
+type Change =
+  | load(first: NearKey, count: NearKey)
+  | delete_range(NearKey, NearKey)
+  | shrink(StepPages)
+
+fn succeeds_or_finds_damage(arguments: Str, input: [u8] = []) -> ignorable Bool {
+  outcome = run_command("db {arguments}", input: input)
+  if outcome.exit_code == 0 { return true }
+  expect outcome.exit_code == 1 and outcome.stderr.starts_with("ebb: the store is damaged: ")
+  false
+}
+
+fn try_change_to_pets(change: Change) -> ignorable Bool {
+  match change {
+    :load(first, count) => succeeds_or_finds_damage("load pets", sample_rows(first, first + count))
+    :delete_range(a, b) => succeeds_or_finds_damage("delete-range pets {min(a, b)} {max(a, b)}")
+    :shrink(limit) => succeeds_or_finds_damage("shrink --pages {limit}")
+  }
+}
+
+fn pointers_at(data: [u8], id: PageId) -> List<PageId> {
+  page_format.decode(data[id * 128..(id + 1) * 128], id).pointers()
+}
+
+// The new table's rows fill every hole, so that a stale pointer leads to one of their pages.
+fn expect_a_new_table_is_safe_from(change: Change) {
+  rows = sample_rows(100, 160)
+  if not succeeds_or_finds_damage("create vets") { return }
+  if not succeeds_or_finds_damage("load vets", rows) { return }
+  for next in [change, :delete_range(0, 34), :shrink(20)] { try_change_to_pets(next) }
+  expect ebb("scan vets") == rows
+}
+
+test "whichever page a lost write leaves with stale pointers, another table's rows are safe" (
+  lost: Change,
+  later: Change,
+) with scenarios {
+  with_store(() => {
+    _ = ebb("load pets", sample_rows(0, 30)) + ebb("delete-range pets 10 19")
+    before = data_bytes()
+    expect try_change_to_pets(lost)
+    after = data_bytes()
+    for id in 0..min(before.size, after.size) / 128 {
+      if pointers_at(before, id) == pointers_at(after, id) { continue }
+      (start, end) = (id * 128, (id + 1) * 128)
+      write_file("db/data", concat([after[..start], before[start..end], after[end..]]))
+      expect_a_new_table_is_safe_from(later)
+    }
   })
 }
 
