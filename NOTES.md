@@ -7,9 +7,10 @@
   during a step. Do readers have to go on during one?
 - "No free page remains" is taken to be about whole pages. A shrink doesn't repack pages that are
   partly full, though a deletion merges those that fall below half.
-- A lost write of the map or the header is noticed before it costs a page. A lost write of a table's
-  own page is only found by `check`: the old page may point to a freed one, which is then reused or
-  cut off. Noticing that would take a read of the whole store in each step. Is that wanted?
+- If the disk loses a write of a table's own page, `get` and `scan` can give wrong rows with no
+  warning: old ones, or another table's. Should reads check their pointers against the map, as
+  changes do? That would stop the second kind, but rows couldn't then be copied out past a damaged
+  map. Old rows pass even `check`, and finding them would take a new format.
 - Nothing mends a damaged store. Its rows can be copied out by `scan` and `load`. Is a command that
   rebuilds the map wanted?
 
@@ -35,6 +36,8 @@
   fails and changes nothing, and a smaller `--pages` needs less.
 - If the map and the header disagree about which pages are free, a shrink or a put that would rely
   on that part of the map fails, and changes nothing. Reads still work.
+- A change also fails if it needs a page whose pointers the map doesn't confirm. So a table that's
+  damaged in that way can't even be dropped.
 - In two cases a change first reads the whole store, as `check` does, and fails if it's damaged: the
   file is longer than its header says, or the first version of ebb last changed it and left free
   pages. That version can still use a store that this one has changed.

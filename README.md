@@ -100,6 +100,7 @@ is only tested.
 - If the file is longer than its header says, the whole store is checked before it's changed.
 - Before a move, the owner that the map names has to be in use and to hold the pointer, and its part
   of the map has to match its fingerprint.
+- Before a change relies on a page, the map has to name it as the owner of all that it points to.
 - A page that the map says is free can't be changed or freed again, and a changed page can't point
   to it.
 
@@ -109,6 +110,8 @@ is only tested.
 - A change is made in full or not at all, with a kill, a power cut or a disk error at each file
   operation, and again during recovery. A script also kills the real program as it shrinks.
 - After the map loses a write, each change is refused or else keeps every row.
+- After a table's page loses a write, changes to that table don't harm another's rows.
+- A command changes one store in full, though its folder is renamed as it runs.
 - Commands that run at the same time act as if they took turns.
 - A damaged page causes no panic and no endless loop.
 - A store that the first version saved can still be read and shrunk.

@@ -21,6 +21,9 @@ import ./tree { KeyRange }
 // No command spares the journal a page unless it was free at the last commit.
 claim never uses data_file.DataFile.skip_journal_for except [pager.Pager.add]
 
+// Only a read may use a root that the map hasn't confirmed.
+claim never uses tables.root_of except [get, scan]
+
 // Only these functions write in place or cut a file, so no command can go around the journal.
 claim never uses io.File.write_at except [data_file.DataFile.write, data_file.undo]
 
@@ -73,7 +76,10 @@ fn run(store: Path, command: Command) {
 }
 
 fn put(store: Path, name: Str, key: Int, value: [u8]) {
-  changing(store, (edit pager) => tree.put(edit pager, tables.root_of(pager, name), key, value))
+  changing(store, (edit pager) => {
+    root = tables.root_to_change(edit pager, name)
+    tree.put(edit pager, root, key, value)
+  })
 }
 
 fn get(store: Path, name: Str, key: Int) {
@@ -92,7 +98,7 @@ fn load(store: Path, name: Str) {
   // In this order, each leaf is written once. The sort is stable, so a key's last line wins.
   rows.sort_by_int(row => row.key)
   changing(store, (edit pager) => {
-    root = tables.root_of(pager, name)
+    root = tables.root_to_change(edit pager, name)
     for row in rows { tree.put(edit pager, root, row.key, row.value) }
   })
 
@@ -115,7 +121,7 @@ fn scan(store: Path, name: Str, bounds: Scan) {
 fn delete(store: Path, name: Str, ranges: [KeyRange]) {
   var count = 0
   changing(store, (edit pager) => {
-    root = tables.root_of(pager, name)
+    root = tables.root_to_change(edit pager, name)
     for range in ranges { count += tree.delete(edit pager, root, range) }
   })
 

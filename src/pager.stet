@@ -89,7 +89,8 @@ pub fn Pager.header(self) -> Header {
   header
 }
 
-// Returns a copy of a page, and doesn't cache it. This suits a page that's read only once.
+// Returns a copy of a page, and doesn't cache it. This suits a page that's read only once. Its
+// pointers aren't checked, so a change has to `look` at the page before it relies on them.
 // A page of the map is as it was at the last commit.
 pub fn Pager.fetch(self, id: PageId) -> Page {
   if @dirty.get(id) is some(page) { return page }
@@ -100,10 +101,34 @@ pub fn Pager.fetch(self, id: PageId) -> Page {
 
 spec fn Pager.cached(self, id: PageId) -> Page? { @dirty.get(id) else @clean.get(id) }
 
+// Reads a page that isn't cached, for a change to rely on. If the disk lost a write of it, it may
+// point to pages that are now free or another's, so the map has to confirm each of its pointers.
+fn Pager.load(edit self, id: PageId) -> Page {
+  claim every saved: List<Entry> {
+    if succeeds and @map.saved.could_be(saved) {
+      every target in result.pointers() { @map.entry_given(saved, target) == :owned(id) }
+    }
+  }
+
+  claim if succeeds {
+    (old self).cached(id) == result
+      or ((old self).cached(id) is none
+        and any DataFile.read(_, read) returned found { read == id and found == result })
+  }
+
+  claim identical(@dirty, old @dirty) and identical(@clean, old @clean)
+  claim identical(@map.changes, old @map.changes) and @map.space == old @map.space
+  claim @map.saved.follows((old @map).saved)
+
+  page = @fetch(id)
+  @map.check_owns(@file, id, page.pointers())
+  page
+}
+
 // Passes a page to `inspect`, and keeps it in the cache.
 pub fn Pager.look<R: Owned, E>(edit self, id: PageId, inspect: fn(Page) -> R fails E) -> R {
   if @dirty.get(id) is some(page) { return inspect(page) }
-  if not @clean.has(id) { @clean[id] = @fetch(id) }
+  if not @clean.has(id) { @clean[id] = @load(id) }
   inspect(@clean[id])
 }
 
@@ -118,11 +143,13 @@ pub fn Pager.change<R: Owned, E>(edit self, id: PageId, update: fn(edit Page) ->
 }
 
 fn Pager.make_dirty(edit self, id: PageId) {
-  claim identical(@map, old @map)
-  claim if succeeds and (old self).cached(id) is some(page) { @dirty.get(id) == page }
+  claim if (old self).cached(id) is some(page) {
+    identical(@map, old @map) and (fails or @dirty.get(id) == page)
+  }
+
   claim every other: PageId { other == id or @dirty.get(other) == (old @dirty).get(other) }
 
-  if not @dirty.has(id) { @dirty[id] = @clean.swap_remove(id) else @fetch(id) }
+  if not @dirty.has(id) { @dirty[id] = @clean.swap_remove(id) else @load(id) }
 }
 
 // Puts a page in the lowest hole, or else at the end of the file, and returns its number.
@@ -178,7 +205,7 @@ pub fn Pager.remove(edit self, id: PageId) -> Page {
   claim @map.saved.follows((old @map).saved) and @map.space.page_count == old @map.space.page_count
 
   @map.release(@file, id)
-  page = @dirty.swap_remove(id) else @clean.swap_remove(id) else @fetch(id)
+  page = @dirty.swap_remove(id) else @clean.swap_remove(id) else @load(id)
   if id >= @file.committed.space.page_count { @dirty[id] = :blank }
   @unmapped.swap_remove(id)
   page

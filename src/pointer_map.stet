@@ -104,6 +104,28 @@ pub fn PointerMap.check_in_use(edit self, file: DataFile, id: PageId) -> ignorab
   @owner(file, id) else fail damaged(id, "is in use, but the map says that it's free")
 }
 
+// Fails unless the map names `owner` for each of these pages.
+pub fn PointerMap.check_owns(edit self, file: DataFile, owner: PageId, targets: [PageId]) {
+  claim identical(@changes, old @changes) and @space == old @space
+  claim every saved: List<Entry> {
+    if succeeds and @saved.could_be(saved) {
+      every id in targets { @entry_given(saved, id) == :owned(owner) }
+    }
+  }
+
+  for at, id in targets {
+    invariant every saved: List<Entry> {
+      if @saved.could_be(saved) {
+        every done in targets[..at] { @entry_given(saved, done) == :owned(owner) }
+      }
+    }
+
+    if @entry(file, id) != :owned(owner) {
+      fail damaged(owner, "points to page {id}, but the map doesn't say so")
+    }
+  }
+}
+
 // Use this for a page that no pointer has led to, so that the map is the only witness.
 pub fn PointerMap.is_surely_in_use(edit self, file: DataFile, id: PageId) -> Bool {
   claim if succeeds and result and id != header_page {

@@ -31,6 +31,12 @@ pub fn drop(edit pager: Pager, name: Str) {
 // Careful: a shrink may move the root, so look it up again after one.
 pub fn root_of(pager: Pager, name: Str) -> PageId { named(pager, name).entry.root }
 
+// This also has the map confirm that the root is the table's.
+pub fn root_to_change(edit pager: Pager, name: Str) -> PageId {
+  link = named(pager, name)
+  pager.look(link.id, _ => link.entry.root)
+}
+
 // Returns the tables' names, in the order of their bytes.
 pub fn names(pager: Pager) -> List<List<u8>> {
   var found = List<List<u8>>()
