@@ -7,6 +7,11 @@ set -eu
 "$PROGRAM" db put pets 1 "$(printf 'caf\351')"
 test "$("$PROGRAM" db get pets 1)" = "$(printf 'caf\351')"
 
+"$PROGRAM" db create "$(printf 'caf\351')"
+name=$("$PROGRAM" db tables | head -n 1)
+test "$name" = "$(printf 'caf\351')"
+"$PROGRAM" db drop "$name"
+
 code=0
 "$PROGRAM" db get pets 2 2> err || code=$?
 test "$code" = 1
