@@ -57,7 +57,7 @@ fn run(store: Path, command: Command) {
     :init(init) => data_file.create(store, init.page_size)
     :create(name) => changing(store, (edit pager) => tables.create(edit pager, name))
     :drop(name) => changing(store, (edit pager) => tables.drop(edit pager, name))
-    :tables => for name in reading(store, tables.names) { print_line(name) }
+    :tables => print_tables(store)
     :put(name, key, value) => put(store, name, key, system.raw_name_bytes(value))
     :get(name, key) => get(store, name, key)
     :load(name) => load(store, name)
@@ -73,6 +73,11 @@ fn run(store: Path, command: Command) {
       Console.print("ok")
     }
   }
+}
+
+// A name is saved as the command line's text, which has an escape for each byte that isn't UTF-8.
+fn print_tables(store: Path) {
+  for name in reading(store, tables.names) { print_line(system.raw_name_bytes(name.utf8_lossy())) }
 }
 
 fn put(store: Path, name: Str, key: Int, value: [u8]) {
