@@ -15,6 +15,14 @@ pub fn Report.followed_by(self, next: Report) -> Report {
 // Takes one step, which is one transaction. Free pages at the end are cut off without being moved,
 // so they don't count toward the limit.
 pub fn step(store: Path, max_moves: Size, cache_bytes: Size = default_cache_bytes) -> Report {
+  // The limit and the report are those that the claims of `compact` are about.
+  claim before compact(_, limit) { limit == max_moves }
+  claim compact.calls.size <= 1
+  claim if succeeds { last compact returned moves and result.pages_moved == moves }
+  claim if succeeds {
+    any compact(compacted, _) returned _ { result.free_pages == compacted.space().free_count }
+  }
+
   var pages_moved = 0, free_pages: Size = 0
   bytes_returned = changing(store, cache_bytes, (edit pager) => {
     pages_moved = compact(edit pager, max_moves)
