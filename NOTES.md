@@ -5,14 +5,25 @@
   text keys or columns wanted?
 - "Live" is taken to mean that other commands may run between the steps of a shrink. They wait
   during a step. Do readers have to go on during one?
+- Readers that keep overlapping keep every change out, a shrink too, for as long as they go on.
+  Should new readers wait behind a waiting change? One stalled `scan` would then hold up them all.
 - "No free page remains" is taken to be about whole pages. A shrink doesn't repack pages that are
   partly full, though a deletion merges those that fall below half.
 - If the disk loses a write of a table's own page, `get` and `scan` can give wrong rows with no
   warning: old ones, or another table's. Should reads check their pointers against the map, as
   changes do? That would stop the second kind, but rows couldn't then be copied out past a damaged
   map. Old rows pass even `check`, and finding them would take a new format.
-- Nothing mends a damaged store. Its rows can be copied out by `scan` and `load`. Is a command that
-  rebuilds the map wanted?
+- Nothing mends a damaged store. A `scan` stops at a bad page, and `--from` can go on past it. But
+  no row can be read from a file that's shorter than its header says, by even a byte, as it is if a
+  shrink's write of the header is lost. Is a command that salvages rows or rebuilds the map wanted?
+- If a killed change's journal is damaged, the change may be only partly undone, with no warning,
+  and `check` may pass. The damage looks like a torn end. Is it worth a second sync in each change
+  to tell them apart, and refuse?
+- Rule 2 doesn't cover three faults together: a sync of the journal fails, a kill or another error
+  stops its records from being cut off again, and a power cut garbles a page as the recovery writes
+  it. A recovery could copy the journal first, but would then fail on a full disk. Is that wanted?
+- `load` accepts a last line with no line break, so input that's cut short loads a shortened value.
+  Should it refuse that line?
 
 ## Rules that must always hold
 1. Every row reads the same after any step of a shrink.
@@ -34,6 +45,7 @@
 - A command that fails on a disk error just as it commits may have made its change, in full.
 - A step needs room for its journal, which is a few pages for each move at most. On a full disk it
   fails and changes nothing, and a smaller `--pages` needs less.
+- With very small pages each step reads the whole map, so a large store needs a larger `--pages`.
 - If the map and the header disagree about which pages are free, a shrink or a put that would rely
   on that part of the map fails, and changes nothing. Reads still work.
 - A change also fails if it needs a page whose pointers the map doesn't confirm. So a table that's
@@ -60,6 +72,3 @@
   waits for that.
 - The disk is assumed not to damage bytes beside those being written, and to keep a synced journal
   intact. A record that fails its checksum is taken for the journal's torn end.
-- When a sync of the journal fails, what it was to save is cut off again. Rule 2 doesn't cover three
-  faults together: that sync fails, a kill or another error leaves those records there, and then a
-  power cut garbles a page as the recovery writes it.

@@ -76,15 +76,16 @@ is only tested.
 - A step makes no more moves than its limit, counts them truly, and drops a page for each. It stops
   short of the limit only when the count of free pages is 0, and `--all` only succeeds after a step
   that reports 0.
-- A cut counts the bytes that the file really lost. That the counts are printed rightly is only
-  tested.
+- A cut counts the bytes that the file really lost. That this count reaches the report, and that
+  the report is printed rightly, are only tested.
 
 **The journal**
 - No byte of a committed page is overwritten until that page has been read from the file, added to
   the journal and synced there. Only a page that was free at the last commit is spared, and no page
   is saved again once it's been overwritten. Each record's checksum takes in the change's stamp.
-- A recovery syncs the journal before it writes. That it reads the records back, and puts each one
-  in its place, is only tested.
+- A recovery syncs the journal before it writes, and never writes to a file that's shorter than
+  when the change began. That it reads the records back, and puts each one in its place, is only
+  tested.
 - A commit or a recovery syncs the file that it wrote before it removes the journal. A commit cuts
   the file only after that, and syncs the cut. What a crash leaves on a disk is only tested.
 
@@ -110,7 +111,8 @@ is only tested.
 - A change is made in full or not at all, with a kill, a power cut or a disk error at each file
   operation, and again during recovery. A script also kills the real program as it shrinks.
 - After the map loses a write, each change is refused or else keeps every row.
-- After a table's page loses a write, changes to that table don't harm another's rows.
+- After a table's page loses a write, changes to that table don't harm another's rows. Reads of the
+  damaged table may still be wrong: see NOTES.md.
 - A command changes one store in full, though its folder is renamed as it runs.
 - Commands that run at the same time act as if they took turns.
 - A damaged page causes no panic and no endless loop.
