@@ -113,13 +113,7 @@ pub fn PointerMap.check_owns(edit self, file: DataFile, owner: PageId, targets: 
     }
   }
 
-  for at, id in targets {
-    invariant every saved: List<Entry> {
-      if @saved.could_be(saved) {
-        every done in targets[..at] { @entry_given(saved, done) == :owned(owner) }
-      }
-    }
-
+  for id in targets {
     if @entry(file, id) != :owned(owner) {
       fail damaged(owner, "points to page {id}, but the map doesn't say so")
     }
