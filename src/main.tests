@@ -96,6 +96,22 @@ test "a load with a bad line puts no rows" with scenarios {
   })
 }
 
+fn cut_short(line: Int) -> CommandResult {
+  refusal("line {line} has no line break, so the input may have been cut short")
+}
+
+test "a load whose last line has no end puts no rows" with scenarios {
+  with_store(() => {
+    expect ebb("load pets", "1\t1999\n2\t2500\r\n") == "loaded 2 rows\n"
+    expect run_command("db load pets", input: "1\t2099\n2\t25") == cut_short(2)
+    expect run_command("db load pets", input: "3\t500\r") == cut_short(1)
+    expect run_command("db load pets", input: "4\t700\n5 800\n6\t9")
+      == refusal("line 2 isn't a key, a tab and an escaped value")
+    expect ebb("load pets", "") == "loaded 0 rows\n"
+    expect ebb("scan pets") == "1\t1999\n2\t2500\n"
+  })
+}
+
 test "a deletion frees pages, and leaves the file as large as it was" with scenarios {
   with_store(() => {
     _ = ebb("put pets 1 {"x".repeat(1000)}")
