@@ -112,6 +112,41 @@ test "a load whose last line has no end puts no rows" with scenarios {
   })
 }
 
+type DumpedValue = List<u8> where it.size <= 5
+type DumpedValues = List<DumpedValue> where it.size <= 3
+
+test "wherever a dump is cut, a load saves whole rows or none" (
+  values: DumpedValues,
+  has_byte_order_mark: Bool,
+  is_from_windows: Bool,
+) with scenarios {
+  var dump = List<u8>(), whole_rows = List<u8>()
+  var rows_before: Map<Int, List<u8>> = Map.of_pairs([(0, List<u8>())])
+  if has_byte_order_mark { dump.extend([0xef, 0xbb, 0xbf]) }
+  for key, value in values {
+    row_text.put_row(edit dump, key, value)
+    dump.extend(if is_from_windows { "\r\n" } else { "\n" })
+    row_text.put_row(edit whole_rows, key, value)
+    whole_rows.push('\n')
+    rows_before[dump.size] = whole_rows
+  }
+
+  with_store(() => {
+    for size in 0..=dump.size {
+      _ = ebb("delete-range pets 0 9")
+      lines = dump[..size].count(byte => byte == '\n')
+      outcome = run_command("db load pets", input: dump[..size])
+      saved = start_command("db scan pets")
+      expect saved.wait_for_exit(1m) == 0
+      if rows_before.get(size) is some(rows) {
+        expect outcome.exit_code == 0 and saved.stdout_bytes() == rows
+      } else {
+        expect outcome == cut_short(lines + 1) and saved.stdout_bytes().is_empty()
+      }
+    }
+  })
+}
+
 test "a deletion frees pages, and leaves the file as large as it was" with scenarios {
   with_store(() => {
     _ = ebb("put pets 1 {"x".repeat(1000)}")
