@@ -22,8 +22,6 @@
 - Rule 2 doesn't cover three faults together: a sync of the journal fails, a kill or another error
   stops its records from being cut off again, and a power cut garbles a page as the recovery writes
   it. A recovery could copy the journal first, but would then fail on a full disk. Is that wanted?
-- `load` accepts a last line with no line break, so input that's cut short loads a shortened value.
-  Should it refuse that line?
 
 ## Rules that must always hold
 1. Every row reads the same after any step of a shrink.
@@ -35,6 +33,7 @@
 5. Once shrinking finishes, no free page remains.
 6. After every command, the pointer map matches the real pointers exactly.
 7. Commands that run at the same time act as if they took turns.
+8. A load never saves a value from a line that has no end.
 
 ## Other rules
 - A step's limit counts only moves. Free pages at the end are cut off whatever the limit, even 0.
@@ -58,7 +57,7 @@
 - A range includes both of its ends, and is empty if they're the wrong way round. Deleting a key
   that isn't there is no error, but getting one is.
 - `load` holds all of its input in memory before it locks the store. One bad line refuses it all,
-  and a key's last line wins.
+  and the first such line is the one reported. A key's last line wins.
 - Readers share the store, and a writer has it alone. A command waits its turn with no time limit,
   and waiters aren't served in order. So a `scan` whose output isn't being read holds up writers.
 - A command, or a step of a shrink, keeps to the folder that it opened, even if that's renamed while

@@ -45,6 +45,9 @@ any bytes. The exit code is 1 if a command fails, and 2 for a wrong command line
 | `stats` | Prints the file's size and how many pages are free. |
 | `check` | Reads every page in use, and compares the map with the real pointers. |
 
+Every line of a load has to end in a line feed. If the last doesn't, the input may have been cut
+short, and no row is put. A cut exactly between two lines can't be noticed.
+
 Each command, or step of a shrink, is one transaction. After a kill, the next command of any kind
 recovers. **Never delete STORE/journal, or copy STORE/data without it.**
 
@@ -92,6 +95,10 @@ is only tested.
 **Trees**
 - Splitting a node, or joining two, keeps all of their rows and children in order. The rest of the
   trees' work, and the bytes that a page is written as, are only tested.
+
+**Loading**
+- A line with no line feed at its end is never read as a row, and no other line is called cut short.
+  That a load reads all of its lines in that way is only tested.
 
 ## What's checked as it runs
 - Each page that's read, and each record of the journal, has to match its checksum.

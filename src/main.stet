@@ -4,6 +4,7 @@
 // for a wrong command line.
 import cli
 import io
+import streams
 import system
 import tasks
 import ./audit
@@ -13,7 +14,7 @@ import ./options { Command, Options, Scan, Shrink }
 import ./page { Damaged }
 import ./pager { changing, reading }
 import ./pointer_map { StoreFull }
-import ./row_text { InvalidLine, TextRow }
+import ./row_text { InvalidLine, TextRow, UnfinishedLine }
 import ./shrink
 import ./tables { TableError }
 import ./tree { KeyRange }
@@ -95,10 +96,10 @@ fn get(store: Path, name: Str, key: Int) {
 fn load(store: Path, name: Str) {
   // The input is read before the store is locked. Otherwise a slow source would keep everyone
   // waiting, and a scan of this same store couldn't be the source at all.
-  var rows = List<TextRow>()
-  io.each_stdin_line(line => {
-    rows.push(row_text.parse_row(line) else fail InvalidLine { number: rows.size + 1 })
-  })
+  var rows = List<TextRow>(), lines = streams.LineReader.new_fail_fast(system.no_limit)
+  while lines.next(io.read_stdin_chunk) {
+    rows.push(row_text.parse_line(lines.line_with_ending(), lines.number))
+  }
 
   // In this order, each leaf is written once. The sort is stable, so a key's last line wins.
   rows.sort_by_int(row => row.key)
@@ -193,6 +194,8 @@ fn main() -> u8 {
       TableError(:missing(name)) => "there's no table named {name}"
       TableError(:exists(name)) => "there's already a table named {name}"
       InvalidLine(e) => "line {e.number} isn't a key, a tab and an escaped value"
+      UnfinishedLine(e) => "line {e.number} has no line break, so the input may have been cut short"
+      streams.LineTooLong(_) => panic("lines have no limit")
       NoSuchRow(e) => "there's no row with the key {e.key}"
     }
 

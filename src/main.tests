@@ -81,7 +81,7 @@ test "a damaged page is reported, and not read as rows" with scenarios {
 
 test "a load takes lines in any order, and a scan prints them by key" with scenarios {
   with_store(() => {
-    expect ebb("load pets", "10\tcat\n-2\t\n9\ttwo\\nlines\r\n10\tdog") == "loaded 4 rows\n"
+    expect ebb("load pets", "10\tcat\n-2\t\n9\ttwo\\nlines\r\n10\tdog\n") == "loaded 4 rows\n"
     expect ebb("scan pets") == "-2\t\n9\ttwo\\nlines\n10\tdog\n"
     expect ebb("scan pets --from -1 --to 9") == "9\ttwo\\nlines\n"
     expect ebb("get pets 9") == "two\nlines\n"

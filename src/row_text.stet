@@ -2,8 +2,10 @@
 // backslash, a line feed and a carriage return, and every other byte stands for itself.
 
 const needs_escape = ascii_set("\\\n\r")
+const byte_order_mark = "\u{feff}"
 
 pub data InvalidLine { number: Int }
+pub data UnfinishedLine { number: Int }
 pub data TextRow { key: Int, value: List<u8> }
 
 // Adds a row's line to `out`, without a line ending.
@@ -25,7 +27,17 @@ pub fn put_row(edit out: List<u8>, key: Int, value: [u8]) {
   out.extend(rest)
 }
 
-pub fn parse_row(line: [u8]) -> TextRow? {
+// Reads a line of input, which includes its ending. The first line's number is 1.
+pub fn parse_line(line: [u8], number: Int) -> TextRow {
+  claim (fails UnfinishedLine(_)) == not line.ends_with("\n")
+
+  var text = line.strip_suffix("\n") else fail UnfinishedLine { number }
+  text = text.strip_suffix("\r") else text
+  if number == 1 { text = text.strip_prefix(byte_order_mark) else text }
+  parse_row(text) else fail InvalidLine { number }
+}
+
+fn parse_row(line: [u8]) -> TextRow? {
   (key, value) = line.cut('\t')
   TextRow { key: try key.to_int(), value: try unescape(try value) }
 }
