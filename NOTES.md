@@ -5,8 +5,6 @@
   text keys or columns wanted?
 - "Live" is taken to mean that other commands may run between the steps of a shrink. They wait
   during a step. Do readers have to go on during one?
-- Readers that keep overlapping keep every change out, a shrink too, for as long as they go on.
-  Should new readers wait behind a waiting change? One stalled `scan` would then hold up them all.
 - "No free page remains" is taken to be about whole pages. A shrink doesn't repack pages that are
   partly full, though a deletion merges those that fall below half.
 - If the disk loses a write of a table's own page, `get` and `scan` can give wrong rows with no
@@ -34,6 +32,8 @@
 6. After every command, the pointer map matches the real pointers exactly.
 7. Commands that run at the same time act as if they took turns.
 8. A load never saves a value from a line that has no end.
+9. Reads that keep coming never keep a change out for good, and a waiting change never makes reads
+   hang that would have finished without it.
 
 ## Other rules
 - A step's limit counts only moves. Free pages at the end are cut off whatever the limit, even 0.
@@ -58,8 +58,14 @@
   that isn't there is no error, but getting one is.
 - `load` holds all of its input in memory before it locks the store. One bad line refuses it all,
   and the first such line is the one reported. A key's last line wins.
-- Readers share the store, and a writer has it alone. A command waits its turn with no time limit,
-  and waiters aren't served in order. So a `scan` whose output isn't being read holds up writers.
+- A command waits its turn with no time limit, and says so on standard error after 10 s. So a `scan`
+  whose output isn't being read holds up changes.
+- A read has stalled if it goes a second without reading a page, whatever the reason. After three
+  seconds of that, other reads don't wait for even a change that has only just come.
+- Turns rest on the machine's monotonic clock, and on `fcntl` locks on STORE/data. A command that
+  has another clock (in a time namespace) or is from an earlier version of ebb doesn't keep to the
+  order, though it's still kept apart from changes. Another program's `fcntl` lock on all of
+  STORE/data holds changes up, and if it's a write lock, commands fail.
 - A command, or a step of a shrink, keeps to the folder that it opened, even if that's renamed while
   it runs or waits. STORE may be a link, but STORE/data may not.
 - A table's name can't be empty or have ASCII control characters.

@@ -54,6 +54,24 @@ recovers. **Never delete STORE/journal, or copy STORE/data without it.**
 In one trial with ten million rows (1.1 GB), a load took 5 s. With half of them deleted, a step took
 20 ms, and `shrink --all` returned 550 MB in 3 s.
 
+## Who waits for whom
+`get`, `scan`, `tables`, `stats` and `check` are reads. Any other command, or step of a shrink, is a
+change. Reads run side by side, and need no right to write. A change has the store alone.
+
+- **Commands go in the order that they came.** A change waits for the reads and changes before it,
+  and a read waits for the changes before it. So reads get in between the steps of a shrink.
+- **While a read is stalled, others may pass a waiting change.** A scan stalls if its output isn't
+  taken, as under a pager or when it feeds `get`s that are waiting. Once it has been stalled and the
+  change has waited for a second, reads go ahead for as long as that scan lasts. The change then
+  waits for those too.
+- **That can't go on for good.** If a scan that passed stalls too, and outlasts those that it passed
+  for, the scans that pass next hold all of their rows in memory. They print once they've let go of
+  the store, so they can't stall in it.
+- **A command that's killed or suspended while it waits holds nobody up.** If it's suspended, that
+  takes up to three seconds, and it has its place again when it's resumed.
+- **`flock -s STORE cp …` keeps changes out while it runs.** Reads go on, once the first change has
+  waited for a second.
+
 ## What's proved
 These hold for one transaction, and take the saved map as it was read. That the transactions add up
 to a correct store is only tested.
@@ -96,6 +114,11 @@ is only tested.
 - Splitting a node, or joining two, keeps all of their rows and children in order. The rest of the
   trees' work, and the bytes that a page is written as, are only tested.
 
+**Taking turns**
+- Given what a read sees of the other commands, it waits just when a change is ahead of it and no
+  read has stalled. One that passes a change may only stall if a read that's in turn has. That it
+  sees them rightly, and that everyone gets a turn in the end, are only tested.
+
 **Loading**
 - A line with no line feed at its end is never read as a row, and no other line is called cut short.
   That a load reads all of its lines in that way is only tested.
@@ -128,7 +151,8 @@ is only tested.
 ## The code
 From the bottom up, in src/:
 - `layout`, `page` and `page_format` say where pages are, what they hold and how they're written.
-- `journal` and `data_file` make a change atomic. Nothing else may touch a file.
+- `turns` decides who has the store next, and `journal` and `data_file` make a change atomic.
+  Nothing else may touch a file.
 - `saved_map` reads the pointer map and checks it by `fingerprint`. `pointer_map` changes it, and
   hands out free pages.
 - `pager` caches, adds and moves pages, and tells the map who points to each.

@@ -11,6 +11,7 @@ import ./journal { Journal, Origin }
 import ./layout { PageId, PageSize, header_page }
 import ./page { Header, Page, Space, damaged }
 import ./page_format
+import ./turns { Turn }
 
 const data_name = "data"
 
@@ -23,7 +24,7 @@ pub table OpenError | message: Str {
 pub type DataFile {
   folder: io.Folder,
   file: io.File,
-  lock: io.Lock,
+  pub readonly turn: Turn,
   pub readonly committed: Header,
   journal: Journal? = none,
   // The pages that may be overwritten: they're in the journal, or held nothing at the last commit.
@@ -71,28 +72,28 @@ fn new_stamp() -> u64 { Random.bytes(8).load_le64(0) }
 
 // Waits until nobody is changing the store. Other readers may have it open too.
 pub fn DataFile.open_to_read(path: Path) -> DataFile {
-  (folder, lock) = lock_store(path, shared: true)
+  (folder, turn) = lock_store(path, shared: true)
   if folder.exists(journal.file_name) {
-    _ = take lock
+    _ = take turn
     return DataFile.open_to_change(path)
   }
 
   file = folder.open(data_name)
   committed = read_header(file)
-  DataFile { folder, file, lock, committed }
+  DataFile { folder, file, turn, committed }
 }
 
 // Waits until nobody else has the store open, and undoes any change that was left unfinished.
 pub fn DataFile.open_to_change(path: Path) -> DataFile {
-  (folder, lock) = lock_store(path, shared: false)
+  (folder, turn) = lock_store(path, shared: false)
   recover(folder)
   file = folder.open_to_write(data_name, create: false)
   committed = read_header(file)
-  DataFile { folder, file, lock, committed }
+  DataFile { folder, file, turn, committed }
 }
 
 // From here on a transaction keeps to this folder, whatever becomes of its path.
-fn lock_store(path: Path, shared: Bool) -> (io.Folder, io.Lock) {
+fn lock_store(path: Path, shared: Bool) -> (io.Folder, Turn) {
   folder = {
     if shared { io.Folder.open_to_read(path) } else { io.Folder.open_to_edit(path) }
   } catch e {
@@ -101,8 +102,16 @@ fn lock_store(path: Path, shared: Bool) -> (io.Folder, io.Lock) {
   }
 
   if not folder.exists(data_name) { fail OpenError.no_store }
-  lock = folder.lock(shared: shared)
-  (folder, lock)
+
+  // The pages are read through another handle, since the file may be replaced while we wait.
+  marks = folder.open(data_name)
+  turn = if shared {
+    turns.wait_to_read(folder, marks)
+  } else {
+    turns.wait_to_change(folder, marks)
+  }
+
+  (folder, turn)
 }
 
 fn read_header(file: io.File) -> Header {
@@ -131,6 +140,7 @@ fn read_bytes(file: io.File, id: PageId, page_size: PageSize) -> List<u8> {
 }
 
 pub fn DataFile.read(self, id: PageId) -> Page {
+  @turn.note_progress()
   page_format.decode(read_bytes(@file, id, @committed.page_size), id)
 }
 

@@ -23,7 +23,7 @@ import ./tree { KeyRange }
 claim never uses data_file.DataFile.skip_journal_for except [pager.Pager.add]
 
 // Only a read may use a root that the map hasn't confirmed.
-claim never uses tables.root_of except [get, scan]
+claim never uses tables.root_of except [get, print_rows]
 
 // Only these functions write in place or cut a file, so no command can go around the journal.
 claim never uses io.File.write_at except [data_file.DataFile.write, data_file.undo]
@@ -49,6 +49,8 @@ claim never uses files except [
   io.File.size,
   io.File.sync,
   io.File.write_at,
+  system.Disk.is_locked,
+  system.Disk.lock,
 ]
 
 type NoSuchRow { key: Int }
@@ -113,15 +115,35 @@ fn load(store: Path, name: Str) {
 
 fn scan(store: Path, name: Str, bounds: Scan) {
   range = KeyRange { first: bounds.from else Int.min_value(), last: bounds.to else Int.max_value() }
-  var line = List<u8>()
-  io.with_stdout(add => reading(store, pager => {
+  var unprinted = List<u8>()
+  io.with_stdout(add => {
+    print_rows(store, name, range, edit unprinted, add) catch failure {
+      add(unprinted)  // The rows before a damaged page are still good.
+      fail failure
+    }
+
+    add(unprinted)
+  })
+}
+
+// If the read mustn't stall, this leaves the rows in `unprinted` until it has ended.
+fn print_rows(
+  store: Path,
+  name: Str,
+  range: KeyRange,
+  edit unprinted: List<u8>,
+  add: fn([u8]) fails io.Error,
+) {
+  reading(store, pager => {
     tree.scan(pager, tables.root_of(pager, name), range, (key, value) => {
-      line.clear()
-      row_text.put_row(edit line, key, value)
-      line.push('\n')
-      add(line)
+      row_text.put_row(edit unprinted, key, value)
+      unprinted.push('\n')
+      if pager.may_stall() {
+        add(unprinted)
+        unprinted.clear()
+      }
     })
-  }))
+  })
 }
 
 fn delete(store: Path, name: Str, ranges: [KeyRange]) {
@@ -143,7 +165,6 @@ fn run_shrink(store: Path, plan: Shrink) {
   var total = report_step(store, plan.pages)
   if not plan.all { return }
   while total.free_pages > 0 {
-    // The lock isn't handed over in order, so without a pause we'd nearly always get it back.
     if tasks.sleep(plan.pause) is not :woke { fail io.error(store, :canceled) }
     total = total.followed_by(report_step(store, plan.pages))
   }

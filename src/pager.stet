@@ -83,6 +83,9 @@ pub fn Pager.space(self) -> Space { @map.space }
 
 pub fn Pager.file_size(self) -> Size { @file.size() }
 
+// Whether a read may wait for its output to be taken. If not, that has to come after it has ended.
+pub fn Pager.may_stall(self) -> Bool { @file.turn.may_stall() }
+
 // Careful: its `space` is from the last commit. The pager's own is up to date.
 pub fn Pager.header(self) -> Header {
   :header(header) = @fetch(header_page) else panic("page 0 is always read as a header")

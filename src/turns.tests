@@ -17,15 +17,26 @@ fn sleep(time: Duration) { expect tasks.sleep(time) is :woke }
 
 fn run_read(kind: Read) {
   file = DataFile.open_to_read("db")
+  if kind is not :steady(_) and not file.turn.may_stall() {
+    _ = take file
+    return print_rows(kind, () => {})
+  }
+
+  print_rows(kind, () => { _ = file.read(0) })
+}
+
+fn print_rows<E>(kind: Read, read_page: fn() fails E) {
   match kind {
     :steady(tenths) => for _ in 0..tenths {
-      _ = file.read(0)
+      read_page()
       sleep(100ms)
     }
     :stalled(tenths) => sleep(100ms * tenths)
     :feeding(tenths) => for _ in 0..tenths {
-      _ = file.read(0)
-      run_read(:steady(1))
+      read_page()
+      file = DataFile.open_to_read("db")
+      sleep(100ms)
+      _ = take file
     }
   }
 }
