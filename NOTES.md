@@ -61,7 +61,9 @@
 - A command waits its turn with no time limit, and says so on standard error after 10 s. So a `scan`
   whose output isn't being read holds up changes.
 - A read has stalled if it goes a second without reading a page, whatever the reason. After three
-  seconds of that, other reads don't wait for even a change that has only just come.
+  seconds of that, other reads don't wait for even a change that has only just come. But if changes
+  keep being killed within a second and started again, a scan that never stalls for that long has
+  each read that it feeds wait for one of them.
 - Turns rest on the machine's monotonic clock, and on `fcntl` locks on STORE/data. A command that
   has another clock (in a time namespace) or is from an earlier version of ebb doesn't keep to the
   order, though it's still kept apart from changes. Another program's `fcntl` lock on all of

@@ -145,6 +145,7 @@ is only tested.
   damaged table may still be wrong: see NOTES.md.
 - A command changes one store in full, though its folder is renamed as it runs.
 - Commands that run at the same time act as if they took turns.
+- Who waits for whom, on generated mixes of reads in simulated time, and with real pipes and signals.
 - A damaged page causes no panic and no endless loop.
 - A store that the first version saved can still be read and shrunk.
 

@@ -82,3 +82,140 @@ test "whatever reads keep coming, a change gets its turn and each read ends" (re
     () => for _ in 0..2 { expect time_taken(run_change) < 20s },
   )
 }
+
+type Commands = List<Bool> where it.size <= 6
+
+test "commands go in the order that they came, and reads go together" (are_changes: Commands) {
+  data_file.create("db", 128)
+  starts = tasks.map_index(are_changes.size, at => {
+    sleep(10ms * at)
+    _file = if are_changes[at] {
+      DataFile.open_to_change("db")
+    } else {
+      DataFile.open_to_read("db")
+    }
+
+    start = Clock.monotonic()
+    sleep(500ms)
+    start
+  })
+
+  for later in 1..starts.size {
+    for earlier in 0..later {
+      are_all_reads = not are_changes[earlier..=later].has(true)
+      expect if are_all_reads {
+        starts[later] - starts[earlier] < 100ms
+      } else {
+        starts[later] - starts[earlier] >= 500ms
+      }
+    }
+  }
+}
+
+test "a read doesn't pass a change for a long read that keeps going" {
+  data_file.create("db", 128)
+  _ = tasks.all(
+    () => {
+      sleep(5s)
+      expect time_taken(() => run_read(:steady(1))) > 2s
+    },
+    () => {
+      sleep(1s)
+      run_change()
+    },
+    () => {
+      file = DataFile.open_to_read("db")
+      for _ in 0..2 {
+        print_rows(:steady(40), () => { _ = file.read(0) })
+      }
+    },
+  )
+}
+
+test "reads get their turns beside loops of changes" {
+  data_file.create("db", 128)
+  beside_loops(
+    each(1, 3),
+    _ => run_change(),
+    () => for _ in 0..5 { expect time_taken(() => run_read(:steady(1))) < 200ms },
+  )
+}
+
+test "changes hold up a scan that feeds reads just once" {
+  data_file.create("db", 128)
+  _ = tasks.all(
+    () => {
+      expect time_taken(() => run_read(:feeding(40))) < 4s + 1200ms
+    },
+    () => tasks.each_index(3, at => {
+      sleep(500ms * (at + 1))
+      expect time_taken(run_change) < 5s
+    }),
+  )
+}
+
+test "reads stop waiting for changes that keep giving up, once a scan has stalled for long" {
+  data_file.create("db", 128)
+  _scan = DataFile.open_to_read("db")
+  beside_loops(
+    2,
+    _ => {
+      _ = tasks.within(500ms, () => run_change() catch _ {})
+    },
+    () => {
+      expect time_taken(() => for _ in 0..40 { run_read(:steady(1)) }) < 4s + 3s
+    },
+  )
+}
+
+test "reads don't wait behind a change while a scan stays stalled, and needn't hurry" {
+  data_file.create("db", 128)
+  _scan = DataFile.open_to_read("db")
+  _ = tasks.all(
+    () => {
+      sleep(each(1100ms, 1m))
+      expect time_taken(() => { expect DataFile.open_to_read("db").turn.may_stall() }) < 10ms
+    },
+    () => {
+      _ = tasks.within(2m, () => run_change() catch _ {})
+    },
+  )
+}
+
+test "another program's shared lock keeps changes out, but not the reads that it waits for" {
+  data_file.create("db", 128)
+  changes = each(1, 3)
+  _ = tasks.all(
+    () => {
+      lock = io.lock("db/", shared: true)
+      sleep(100ms)
+      expect time_taken(() => for _ in 0..40 { run_read(:steady(1)) }) < 4s * 2
+      io.save("copied", "")
+      _ = take lock
+    },
+    () => tasks.each_index(changes, _ => {
+      sleep(10ms)
+      expect time_taken(run_change) < 10s and io.exists("copied")
+    }),
+  )
+}
+
+test "a change gets its turn among reads once another program's lock has gone" {
+  data_file.create("db", 128)
+  beside_loops(
+    2,
+    _ => run_read(:steady(5)),
+    () => {
+      _ = tasks.all(
+        () => {
+          _lock = io.lock("db/", shared: true)
+          sleep(5s)
+        },
+        () => {
+          sleep(10ms)
+          expect 4s < time_taken(run_change) < 7s
+        },
+      )
+    },
+  )
+}
