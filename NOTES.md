@@ -60,7 +60,7 @@
   and the first such line is the one reported. A key's last line wins.
 - A command waits its turn with no time limit, and says so on standard error after 10 s. So a `scan`
   whose output isn't being read holds up changes.
-- A read has stalled if it goes a second without reading a page, whatever the reason. After three
+- A read has stalled if it goes a second without reading a few pages, whatever the reason. After three
   seconds of that, other reads don't wait for even a change that has only just come. But if changes
   keep being killed within a second and started again, a scan that never stalls for that long has
   each read that it feeds wait for one of them.

@@ -140,7 +140,9 @@ fn read_bytes(file: io.File, id: PageId, page_size: PageSize) -> List<u8> {
 }
 
 pub fn DataFile.read(self, id: PageId) -> Page {
-  @turn.note_progress()
+  // A note costs a system call, so there's about one in each 8 KB. The stride is odd, so that a
+  // table that has every other page isn't missed.
+  if id % ((8192 / @committed.page_size) | 1) == 0 { @turn.note_progress() }
   page_format.decode(read_bytes(@file, id, @committed.page_size), id)
 }
 

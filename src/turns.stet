@@ -18,7 +18,7 @@ const long_stall = 3000  // One this long isn't waited for, even if a change has
 const lane_size = 1 << 44
 
 // What a command that has the store is doing. Each has a lane, which is marked from the time that
-// the command last read a page.
+// the command last noted its progress.
 type Role =
   | in_turn     // It's a read that had no change ahead of it.
   | overtaking  // It's a read that passed a change, because one that's in turn had stalled.
