@@ -1,5 +1,6 @@
 import file_details
 import system { FakeDisk }
+import tasks
 import ./page { Damaged, Overflow }
 
 with Fs, Disk, FileInfo, FileControl = FakeDisk.new()
@@ -107,6 +108,19 @@ test "readers share the store" {
   create_with_four_pages()
   first = DataFile.open_to_read("db")
   expect holds(4, 1) and first.read(1) == marked(1)
+}
+
+test "a reader that has undone a change shares the store too" {
+  create_with_four_pages()
+  abandon_a_change()
+  first = DataFile.open_to_read("db")
+  expect tasks.limit_waits(1m, () => holds(4, 1)) and first.read(1) == marked(1)
+}
+
+test "making a store that's there already doesn't wait for its readers" {
+  create_with_four_pages()
+  _reader = DataFile.open_to_read("db")
+  expect tasks.limit_waits(1m, () => create("db", 4096)) fails OpenError.already_exists
 }
 
 test "somebody else's files are left alone" {
