@@ -83,6 +83,29 @@ test "whatever reads keep coming, a change gets its turn and each read ends" (re
   )
 }
 
+// Leaves a journal, as a kill does.
+fn abandon_a_change() {
+  var file = DataFile.open_to_change("db")
+  file.write(Map())
+}
+
+test "whatever reads come after changes that were killed, each command ends" (reads: Reads) {
+  data_file.create("db", 128)
+  abandon_a_change()
+  beside_loops(
+    reads.size,
+    at => {
+      expect tasks.within(20s, () => run_read(reads[at])) is :whole(_)
+    },
+    () => {
+      expect time_taken(abandon_a_change) < 20s
+      sleep(100ms)
+      expect tasks.limit_waits(1s, () => data_file.create("db", 128)) fails :already_exists
+      expect time_taken(run_change) < 20s
+    },
+  )
+}
+
 type Commands = List<Bool> where it.size <= 6
 
 test "commands go in the order that they came, and reads go together" (are_changes: Commands) {
