@@ -62,6 +62,9 @@ pub fn create(path: Path, page_size: PageSize) {
   fingerprints = fingerprint.of_none(page_size)
   header = Header { page_size, stamp: new_stamp(), space, first_table: none, fingerprints }
   folder = io.Folder.open_or_create(path)
+
+  // Asking first saves a wait for the store's readers, who may never all be gone.
+  if folder.exists(data_name) { fail OpenError.already_exists }
   _lock = folder.lock()
   if folder.exists(data_name) { fail OpenError.already_exists }
   if folder.exists(journal.file_name) { fail OpenError.foreign_journal }
@@ -72,15 +75,24 @@ fn new_stamp() -> u64 { Random.bytes(8).load_le64(0) }
 
 // Waits until nobody is changing the store. Other readers may have it open too.
 pub fn DataFile.open_to_read(path: Path) -> DataFile {
-  (folder, turn) = lock_store(path, shared: true)
-  if folder.exists(journal.file_name) {
-    _ = take turn
-    return DataFile.open_to_change(path)
-  }
+  loop {
+    (folder, turn) = lock_store(path, shared: true)
+    if not folder.exists(journal.file_name) {
+      file = folder.open(data_name)
+      committed = read_header(file)
+      return DataFile { folder, file, turn, committed }
+    }
 
-  file = folder.open(data_name)
-  committed = read_header(file)
-  DataFile { folder, file, turn, committed }
+    _ = take turn
+    try_to_recover(path)
+  }
+}
+
+// This doesn't wait in line as a change. Another read may recover first, and then wait for ours.
+fn try_to_recover(path: Path) {
+  folder = open_store(path, to_edit: true)
+  _lock = turns.try_lock(folder, 50ms, shared: false) else return
+  recover(folder)
 }
 
 // Waits until nobody else has the store open, and undoes any change that was left unfinished.
@@ -94,14 +106,7 @@ pub fn DataFile.open_to_change(path: Path) -> DataFile {
 
 // From here on a transaction keeps to this folder, whatever becomes of its path.
 fn lock_store(path: Path, shared: Bool) -> (io.Folder, Turn) {
-  folder = {
-    if shared { io.Folder.open_to_read(path) } else { io.Folder.open_to_edit(path) }
-  } catch e {
-    if e.reason is :missing | :not_folder { fail OpenError.no_store }
-    fail e
-  }
-
-  if not folder.exists(data_name) { fail OpenError.no_store }
+  folder = open_store(path, to_edit: not shared)
 
   // The pages are read through another handle, since the file may be replaced while we wait.
   marks = folder.open(data_name)
@@ -112,6 +117,18 @@ fn lock_store(path: Path, shared: Bool) -> (io.Folder, Turn) {
   }
 
   (folder, turn)
+}
+
+fn open_store(path: Path, to_edit: Bool) -> io.Folder {
+  folder = {
+    if to_edit { io.Folder.open_to_edit(path) } else { io.Folder.open_to_read(path) }
+  } catch e {
+    if e.reason is :missing | :not_folder { fail OpenError.no_store }
+    fail e
+  }
+
+  if not folder.exists(data_name) { fail OpenError.no_store }
+  folder
 }
 
 fn read_header(file: io.File) -> Header {

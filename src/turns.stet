@@ -74,7 +74,7 @@ pub fn wait_to_change(folder: io.Folder, take marks: io.File) -> Turn {
 }
 
 // Returns none if the lock is held elsewhere for all of `wait`.
-fn try_lock(folder: io.Folder, wait: Duration, shared: Bool) -> io.Lock? {
+pub fn try_lock(folder: io.Folder, wait: Duration, shared: Bool) -> io.Lock? {
   folder.lock(wait, shared) catch io.Error { reason: :busy, .. } { none }
 }
 
