@@ -1,30 +1,14 @@
 # Notes
 
 ## Open questions
-- SPEC.md doesn't say what a row is. Here it's a signed 64-bit key and a value of any bytes. Are
-  text keys or columns wanted?
-- "Live" is taken to mean that other commands may run between the steps of a shrink. They wait
-  during a step. Do readers have to go on during one?
-- "No free page remains" is taken to be about whole pages. A shrink doesn't repack pages that are
-  partly full, though a deletion merges those that fall below half.
-- If the disk loses a write of a table's own page, `get` and `scan` can give wrong rows with no
-  warning: old ones, or another table's. Should reads check their pointers against the map, as
-  changes do? That would stop the second kind, but rows couldn't then be copied out past a damaged
-  map. Old rows pass even `check`, and finding them would take a new format.
-- Nothing mends a damaged store. A `scan` stops at a bad page, and `--from` can go on past it. But
-  no row can be read from a file that's shorter than its header says, by even a byte, as it is if a
-  shrink's write of the header is lost. Is a command that salvages rows or rebuilds the map wanted?
-- If a killed change's journal is damaged, the change may be only partly undone, with no warning,
-  and `check` may pass. The damage looks like a torn end. Is it worth a second sync in each change
-  to tell them apart, and refuse?
-- Rule 2 doesn't cover three faults together: a sync of the journal fails, a kill or another error
-  stops its records from being cut off again, and a power cut garbles a page as the recovery writes
-  it. A recovery could copy the journal first, but would then fail on a full disk. Is that wanted?
+None.
 
 ## Rules that must always hold
 1. Every row reads the same after any step of a shrink.
 2. A kill, a power cut or a failing disk leaves a change either made in full or not made at all.
-   One that was reported as made stays made.
+   One that was reported as made stays made. This leaves out three faults together: a sync of the
+   journal fails, a kill or another error stops its records from being cut off again, and a power
+   cut garbles a page as the recovery writes it.
 3. The file is never cut short of a page in use.
 4. A step moves no more pages than it's allowed, and its report of the pages moved and the bytes
    returned is true.
@@ -36,6 +20,10 @@
    hang that would have finished without it.
 
 ## Other rules
+- A row is a signed 64-bit key and a value of any bytes. There are no text keys or columns.
+- Other commands run between the steps of a shrink. Reads wait during a step.
+- "No free page remains" is about whole pages. A shrink doesn't repack pages that are partly full,
+  though a deletion merges those that fall below half.
 - A step's limit counts only moves. Free pages at the end are cut off whatever the limit, even 0.
 - The bytes returned are how much shorter the file became, so they include pages of the map that are
   no longer needed.
@@ -49,6 +37,11 @@
   on that part of the map fails, and changes nothing. Reads still work.
 - A change also fails if it needs a page whose pointers the map doesn't confirm. So a table that's
   damaged in that way can't even be dropped.
+- Reads don't check their pointers against the map. So if the disk loses a write of a table's own
+  page, `get` and `scan` can give wrong rows with no warning: old ones, or another table's. Old rows
+  pass even `check`.
+- No command salvages rows or rebuilds the map. A `scan` stops at a bad page, and `--from` can go on
+  past it. A file that's shorter than its header says, by even a byte, is refused.
 - In two cases a change first reads the whole store, as `check` does, and fails if it's damaged: the
   file is longer than its header says, or the first version of ebb last changed it and left free
   pages. That version can still use a store that this one has changed.
@@ -78,4 +71,5 @@
 - Copy or move the files inside STORE only while no command is changing it. `flock -s STORE cp …`
   waits for that.
 - The disk is assumed not to damage bytes beside those being written, and to keep a synced journal
-  intact. A record that fails its checksum is taken for the journal's torn end.
+  intact. A record that fails its checksum is taken for the journal's torn end. So if a killed
+  change's journal is damaged, the change may be only partly undone, and `check` may still pass.

@@ -56,7 +56,8 @@ In one trial with ten million rows (1.1 GB), a load took 5 s. With half of them 
 
 ## Who waits for whom
 `get`, `scan`, `tables`, `stats` and `check` are reads. Any other command, or step of a shrink, is a
-change. Reads run side by side, and need no right to write. A change has the store alone.
+change. A change has the store alone. Reads run side by side, and need no right to write unless
+there's a killed change to undo.
 
 - **Commands go in the order that they came.** A change waits for the reads and changes before it,
   and a read waits for the changes before it. So reads get in between the steps of a shrink.
