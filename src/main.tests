@@ -237,6 +237,26 @@ test "a command that runs beside a shrink acts as if they took turns" with scena
   with_holes(() => check_concurrent(first, second, reads: ["db scan pets", "db check", "db stats"]))
 }
 
+test "a scan that has to hurry prints what any other would, up to a damaged page" with scenarios {
+  with_store(() => {
+    _ = ebb("load pets", sample_rows(0, 20) + "20\tcat\n")
+    if each(false, true) { write_file("db/data", data_bytes().replace("cat", "cow")) }
+    usual = run_command("db scan pets")
+    expect usual.stdout.starts_with(sample_rows(0, 10))
+
+    in_turn = data_file.DataFile.open_to_read("db")
+    change = start_command("db create vets")
+    scenarios.wait(2s)
+    overtaking = data_file.DataFile.open_to_read("db")
+    _ = take in_turn
+    expect not data_file.DataFile.open_to_read("db").turn.may_stall()
+    expect run_command("db scan pets") == usual and change.exit_code() is none
+
+    _ = take overtaking
+    expect change.wait_for_exit(1s) == 0
+  })
+}
+
 test "of two inits at the same time, one makes the store" with scenarios {
   scenarios.run(main, autostart: false, () => {
     check_concurrent("db init", "db init --page-size 128", reads: ["db stats"])
