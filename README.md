@@ -69,7 +69,7 @@ there's a killed change to undo.
   for, the scans that pass next hold all of their rows in memory. They print once they've let go of
   the store, so they can't stall in it.
 - **A command that's killed or suspended while it waits holds nobody up.** If it's suspended, that
-  takes up to three seconds, and it has its place again when it's resumed.
+  takes up to two seconds, and it has its place again when it's resumed.
 - **`flock -s STORE cp …` keeps changes out while it runs.** Reads go on, once the first change has
   waited for a second.
 
@@ -146,7 +146,7 @@ is only tested.
   damaged table may still be wrong: see NOTES.md.
 - A command changes one store in full, though its folder is renamed as it runs.
 - Commands that run at the same time act as if they took turns.
-- Who waits for whom, on generated mixes of reads in simulated time, and with real pipes and signals.
+- Who waits for whom, on generated reads in simulated time, and with real pipes and signals.
 - A damaged page causes no panic and no endless loop.
 - A store that the first version saved can still be read and shrunk.
 
