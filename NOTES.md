@@ -1,37 +1,55 @@
 # Notes
 
 ## Open questions
-None.
+- A step of a repack shouldn't depend on the table's size. Its packing doesn't, but its moves are
+  those of a shrink, which read the map to find holes and to check its fingerprints. At worst that's
+  all of the map: a thousandth of the file with the usual pages, and a thirtieth with the smallest.
+  Avoiding it would take a new format, or doing without the check. Is that cost acceptable?
 
 ## Rules that must always hold
-1. Every row reads the same after any step of a shrink.
+1. Every row reads the same after any step of a shrink or a repack.
 2. A kill, a power cut or a failing disk leaves a change either made in full or not made at all.
    One that was reported as made stays made. This leaves out three faults together: a sync of the
    journal fails, a kill or another error stops its records from being cut off again, and a power
    cut garbles a page as the recovery writes it.
 3. The file is never cut short of a page in use.
-4. A step moves no more pages than it's allowed, and its report of the pages moved and the bytes
-   returned is true.
+4. A step packs and moves no more pages than it's allowed, and its report of the pages freed and
+   moved and the bytes returned is true.
 5. Once shrinking finishes, no free page remains.
 6. After every command, the pointer map matches the real pointers exactly.
 7. Commands that run at the same time act as if they took turns.
 8. A load never saves a value from a line that has no end.
 9. Reads that keep coming never keep a change out for good, and a waiting change never makes reads
    hang that would have finished without it.
+10. A repack never makes the file longer, even for a moment, and needs no disk but one step's
+    journal.
+11. If nothing else changes the store, a repack leaves each of its tables in the fewest pages that
+    can hold its rows, and no page free. That's exactly the pages and bytes that its dry run said,
+    and a second repack changes no byte.
+12. Changes that keep coming never keep a repack going for good.
 
 ## Other rules
 - A row is a signed 64-bit key and a value of any bytes. There are no text keys or columns.
 - Other commands run between the steps of a shrink. Reads wait during a step.
-- "No free page remains" is about whole pages. A shrink doesn't repack pages that are partly full,
+- "No free page remains" is about whole pages. A shrink doesn't pack pages that are partly full,
   though a deletion merges those that fall below half.
-- A step's limit counts only moves. Free pages at the end are cut off whatever the limit, even 0.
+- A shrink's limit counts only moves. Free pages at the end are cut off whatever the limit, even 0.
+- To pack a page is to move what fits from it into the page before. It counts toward the limit even
+  if nothing fits. A branch can't be left with one child, so mending those goes with it, and a step
+  can free a few more pages than its limit.
+- A repack covers the tables that were there when it began. It divides each into at most 64 ranges
+  of keys, and skips the rest of a range that has grown to more than twice the pages that it could
+  have had. So old rows that are close after a flood of new ones may stay as they were.
+- Once its tables are packed, a repack ends when no page is free, or when other commands have kept
+  the file from getting any shorter since its last step. It then succeeds with free pages left.
+- A repack saves no place. Run again, it reads through what's packed already.
 - The bytes returned are how much shorter the file became, so they include pages of the map that are
   no longer needed.
 - A kill just after a step commits can leave the file uncut. The next shrink or other change cuts
   it.
 - A command that fails on a disk error just as it commits may have made its change, in full.
-- A step needs room for its journal, which is a few pages for each move at most. On a full disk it
-  fails and changes nothing, and a smaller `--pages` needs less.
+- A step needs room for its journal, which is a few pages for each that it packs or moves. On a
+  full disk it fails and changes nothing, and a smaller `--pages` needs less.
 - With very small pages each step reads the whole map, so a large store needs a larger `--pages`.
 - If the map and the header disagree about which pages are free, a shrink or a put that would rely
   on that part of the map fails, and changes nothing. Reads still work.
@@ -61,8 +79,8 @@ None.
   has another clock (in a time namespace) or is from an earlier version of ebb doesn't keep to the
   order, though it's still kept apart from changes. Another program's `fcntl` lock on all of
   STORE/data holds changes up, and if it's a write lock, commands fail.
-- A command, or a step of a shrink, keeps to the folder that it opened, even if that's renamed while
-  it runs or waits. STORE may be a link, but STORE/data may not.
+- A command, or a step of one, keeps to the folder that it opened, even if that's renamed while it
+  runs or waits. STORE may be a link, but STORE/data may not.
 - A table's name can't be empty or have ASCII control characters.
 - Deleted rows aren't wiped. Their bytes may stay in free pages until those are reused or cut off.
 - A journal that's beside another version of the data file, as after restoring a backup over a
