@@ -19,6 +19,15 @@ pub fn fill(page: Page, page_size: PageSize) -> Fill? {
   if used > room { :overfull } else if used * 2 < room { :under_half } else { :enough }
 }
 
+// Returns how much of a page's room each of a node's rows or children takes.
+pub fn sizes(page: Page) -> List<Size> {
+  match page {
+    :leaf(rows) => rows.map(row => Size(row_bytes(row)))
+    :branch(branch) => List.filled(branch.children.size, 1)
+    else => panic("only a node has rows or children")
+  }
+}
+
 // Returns the position of the child whose range has this key.
 pub fn child_for(branch: Branch, key: Int) -> Size {
   branch.keys.partition_point(separator => separator <= key)
@@ -37,17 +46,29 @@ pub fn put_row(edit rows: List<Row>, take row: Row) -> Row? {
 pub fn split(edit page: Page, is_append: Bool) -> Split {
   claim is_split_into(old page, page, result.separator, result.upper)
 
+  at = match page {
+    :leaf(rows) => if is_append { rows.size - 1 } else { middle(rows) }
+    :branch(branch) => branch.children.size / 2
+    else => panic("only a node can be overfull")
+  }
+
+  split_at(edit page, at)
+}
+
+// Moves out all but the first `at` of a node's rows or children.
+pub fn split_at(edit page: Page, at: Size) -> Split {
+  claim is_split_into(old page, page, result.separator, result.upper)
+
   match edit page {
     :leaf(rows) => {
-      upper = rows.split_off(if is_append { rows.size - 1 } else { middle(rows) })
+      upper = rows.split_off(at)
       Split { separator: upper[0].key, upper: :leaf(upper) }
     }
     :branch(branch) => {
-      at = branch.children.size / 2
       upper = Branch { keys: branch.keys.split_off(at), children: branch.children.split_off(at) }
       Split { separator: branch.keys.remove(at - 1), upper: :branch(upper) }
     }
-    else => panic("only a node can be overfull")
+    else => panic("only a node can be split")
   }
 }
 

@@ -9,14 +9,15 @@ import ./values
 pub const max_height = 32
 
 pub const not_node = "should be part of a tree"
+pub const not_like_neighbor = "isn't the same kind of page as its neighbor"
 pub const too_deep = "is deeper than any tree can be"
 
 // The keys from `first` to `last`, including both.
 pub data KeyRange { first: Int = Int.min_value(), last: Int = Int.max_value() }
 
 // The way from the root to a leaf. `next_key` is where the following leaf's range begins.
-data Route { turns: List<Turn>, leaf: PageId, next_key: Int? }
-data Turn { parent: PageId, position: Size, child: PageId }
+pub data Route { turns: List<Turn>, leaf: PageId, next_key: Int? }
+pub data Turn { parent: PageId, position: Size, child: PageId }
 
 pub fn create(edit pager: Pager) -> PageId { pager.add(:leaf([])) }
 
@@ -98,7 +99,7 @@ pub fn destroy(edit pager: Pager, root: PageId) {
   }
 }
 
-fn route_to(edit pager: Pager, root: PageId, key: Int) -> Route {
+pub fn route_to(edit pager: Pager, root: PageId, key: Int) -> Route {
   var turns = List<Turn>(), id = root, next_key: Int? = none
   for _ in 0..max_height {
     next_turn: Turn? = pager.look(id, page => match page {
@@ -152,7 +153,7 @@ fn split_child(edit pager: Pager, turn: Turn, is_append: Bool) {
 }
 
 // Joins a node with its neighbor. If they don't fit in one page, they share two evenly.
-fn merge_child(edit pager: Pager, turn: Turn) {
+pub fn merge_child(edit pager: Pager, turn: Turn) {
   position = max(turn.position - 1, 0)
   (lower, separator, upper) = pager.change(turn.parent, (edit page) => {
     :branch(branch) = edit page else panic("a turn is made at a branch")
@@ -162,7 +163,7 @@ fn merge_child(edit pager: Pager, turn: Turn) {
   if lower == upper { fail damaged(lower, "is pointed to twice") }
   upper_page = pager.remove(upper)
   if not pager.change(lower, (edit page) => node.join(edit page, separator, upper_page)) {
-    fail damaged(upper, "isn't the same kind of page as its neighbor")
+    fail damaged(upper, not_like_neighbor)
   }
 
   if fill(edit pager, lower) is :overfull {
@@ -177,7 +178,7 @@ fn add_level(edit pager: Pager, root: PageId, is_append: Bool) {
 }
 
 // Replaces a root that has only one child with that child.
-fn drop_spare_level(edit pager: Pager, root: PageId) {
+pub fn drop_spare_level(edit pager: Pager, root: PageId) {
   only_child: PageId? = pager.look(root, page => {
     if page is :branch(branch) and branch.children is [child] { child } else { none }
   })

@@ -1,0 +1,178 @@
+// Packs a tree in place, a page at a time. The tree is sound after each, and never needs more room.
+//
+// Going along a level, each node takes what fits from the one after it. That leaves the level in
+// the fewest pages, and only changes the levels above. So the leaves, which are level 0, go first.
+import ./layout { PageId, capacity }
+import ./node
+import ./page { Branch, Page, damaged }
+import ./page_format { max_children }
+import ./pager { Pager }
+import ./tree { Turn }
+
+// Where the packing goes on. A key stays good between transactions, which a page's number doesn't.
+pub type Next = key(Int) | level_above | nothing
+
+// Two nodes that are side by side on a level, though they may have different parents.
+data Pair {
+  lower: PageId,
+  upper: PageId,
+  turns: List<Turn>,  // The way to the upper node.
+  boundary: Boundary,
+}
+
+// Where a node's range ends. `separator` is the key that follows the turn at `depth`.
+data Boundary { depth: Size, position: Size, separator: Int }
+
+// Fills the node that has this key from the next on its level.
+pub fn pack_page(edit pager: Pager, root: PageId, level: Size, key: Int) -> Next {
+  turns = turns_to(edit pager, root, level, key)
+  if turns.is_empty() { return :nothing }
+  pair = pair_from(edit pager, turns) else return :level_above
+  lower_sizes = pager.look(pair.lower, node.sizes)
+  sizes = lower_sizes + pager.look(pair.upper, node.sizes)
+  room = if level == 0 { capacity(pager.page_size) } else { max_children(pager.page_size) }
+  var count = fitting(sizes, room)
+  if count == sizes.size {
+    absorb(edit pager, root, pair)
+    return :key(pair.boundary.separator)
+  }
+
+  // A branch needs two children. The last on its level keeps them, and any other borrows.
+  has_to_borrow = level > 0 and count == sizes.size - 1
+  if has_to_borrow and boundary_after(edit pager, pair.turns) is none { count -= 1 }
+  if count == lower_sizes.size { return :key(pair.boundary.separator) }
+  separator = divide(edit pager, pair, count)
+  if has_to_borrow and pair_from(edit pager, pair.turns) is some(next) {
+    if pager.look(next.upper, node.sizes).size > 2 {
+      _ = divide(edit pager, next, 2)
+    } else {
+      absorb(edit pager, root, next)
+    }
+  }
+
+  :key(separator)
+}
+
+// Returns how many of these rows or children, from the first on, fit in one page.
+fn fitting(sizes: [Size], room: Size) -> Size {
+  var used = 0
+  for at, size in sizes {
+    used += size
+    if used > room { return at }
+  }
+
+  sizes.size
+}
+
+// Returns the way to the node that has this key, which is empty unless the level is below the root.
+fn turns_to(edit pager: Pager, root: PageId, level: Size, key: Int) -> List<Turn> {
+  turns = tree.route_to(edit pager, root, key).turns
+  copy turns[..max(turns.size - level, 0)]
+}
+
+// Returns none if the turns lead to the last node on its level.
+fn boundary_after(edit pager: Pager, turns: [Turn]) -> Boundary? {
+  for depth, turn in reverse turns {
+    if look_at_branch(edit pager, turn.parent, branch => branch.keys.get(turn.position))
+        is some(separator) {
+      return Boundary { depth, position: turn.position, separator }
+    }
+  }
+
+  none
+}
+
+// Pairs the node that the turns lead to with the next, if there is one.
+fn pair_from(edit pager: Pager, lower_turns: [Turn]) -> Pair? {
+  boundary = try boundary_after(edit pager, lower_turns)
+  var turns = copy lower_turns[..boundary.depth], id = lower_turns[boundary.depth].parent
+  for depth in boundary.depth..lower_turns.size {
+    position: Size = if depth == boundary.depth { boundary.position + 1 } else { 0 }
+    child = look_at_branch(edit pager, id, branch => branch.children[position])
+    turns.push(Turn { parent: id, position, child })
+    id = child
+  }
+
+  pair = Pair { lower: lower_turns[lower_turns.size - 1].child, upper: id, turns, boundary }
+  if pair.lower == pair.upper { fail damaged(pair.lower, "is pointed to twice") }
+
+  // A page that lost a write may have keys that are now its neighbor's. Packing those would hide
+  // good rows, or bring back old ones.
+  end = boundary_after(edit pager, pair.turns)?.separator
+  check_keys(edit pager, pair.lower, Int.min_value(), boundary.separator)
+  check_keys(edit pager, pair.upper, boundary.separator, end)
+  pair
+}
+
+// Fails unless the page is a node whose keys are from `low` up to, but not including, `high`.
+fn check_keys(edit pager: Pager, id: PageId, low: Int, high: Int?) {
+  keys = pager.look(id, page => match page {
+    :leaf(rows) => rows.map(row => row.key)
+    :branch(branch) => copy branch.keys
+    else => fail damaged(id, tree.not_node)
+  })
+
+  if keys.first_where(key => key < low or (high is some(end) and key >= end)) is some(key) {
+    fail damaged(id, "has the key {key} out of order")
+  }
+}
+
+// Leaves `count` of the pair's rows or children in the lower node, and the rest in the upper.
+// Returns the key that's now between them.
+fn divide(edit pager: Pager, pair: Pair, count: Size) -> Int {
+  upper_page = pager.change(pair.upper, (edit page) => replace(edit page, :blank))
+  join(edit pager, pair, upper_page)
+  node.Split { separator, upper } =
+    pager.change(pair.lower, (edit page) => node.split_at(edit page, count))
+
+  pager.change(pair.upper, (edit page) => page = upper)
+  set_separator(edit pager, pair, separator)
+  separator
+}
+
+// Moves all of the upper node into the lower, and frees its page.
+fn absorb(edit pager: Pager, root: PageId, pair: Pair) {
+  join(edit pager, pair, pager.remove(pair.upper))
+  turn = pair.turns[pair.turns.size - 1]
+  removed_key = change_branch(edit pager, turn.parent, (edit branch) => {
+    _ = branch.children.remove(turn.position)
+    branch.keys.remove(max(turn.position - 1, 0))
+  })
+
+  // If that was its first child, the parent's range now begins with the second.
+  if turn.position == 0 { set_separator(edit pager, pair, removed_key) }
+
+  for above in reverse pair.turns[..pair.turns.size - 1] {
+    if look_at_branch(edit pager, above.child, branch => branch.children.size > 1) { return }
+    tree.merge_child(edit pager, above)
+  }
+
+  tree.drop_spare_level(edit pager, root)
+}
+
+fn join(edit pager: Pager, pair: Pair, take upper_page: Page) {
+  separator = pair.boundary.separator
+  if not pager.change(pair.lower, (edit page) => node.join(edit page, separator, upper_page)) {
+    fail damaged(pair.upper, tree.not_like_neighbor)
+  }
+}
+
+fn set_separator(edit pager: Pager, pair: Pair, separator: Int) {
+  change_branch(edit pager, pair.turns[pair.boundary.depth].parent, (edit branch) => {
+    branch.keys[pair.boundary.position] = separator
+  })
+}
+
+fn look_at_branch<R: Owned>(edit pager: Pager, id: PageId, inspect: fn(Branch) -> R) -> R {
+  pager.look(id, page => {
+    :branch(branch) = page else fail damaged(id, tree.not_like_neighbor)
+    inspect(branch)
+  })
+}
+
+fn change_branch<R: Owned>(edit pager: Pager, id: PageId, update: fn(edit Branch) -> R) -> R {
+  pager.change(id, (edit page) => {
+    :branch(branch) = edit page else panic("a turn is made at a branch")
+    update(edit branch)
+  })
+}
