@@ -1,7 +1,7 @@
 // ebb STORE COMMAND
 //
-// Each command, or step of a shrink, is one transaction. It exits with 1 if it fails, and with 2
-// for a wrong command line.
+// Each command, or step of a shrink or a repack, is one transaction. It exits with 1 if it fails,
+// and with 2 for a wrong command line.
 import cli
 import io
 import streams
@@ -10,10 +10,11 @@ import tasks
 import ./audit
 import ./data_file { OpenError }
 import ./journal
-import ./options { Command, Options, Scan, Shrink }
+import ./options { Command, Options, Repack, Scan, Shrink }
 import ./page { Damaged }
 import ./pager { changing, reading }
 import ./pointer_map { StoreFull }
+import ./repack
 import ./row_text { InvalidLine, TextRow, UnfinishedLine }
 import ./shrink
 import ./tables { TableError }
@@ -24,6 +25,7 @@ claim never uses data_file.DataFile.skip_journal_for except [pager.Pager.add]
 
 // Only a read may use a root that the map hasn't confirmed.
 claim never uses tables.root_of except [get, print_rows]
+claim never uses tables.roots except [tables.names, repack.Job.new]
 
 // Only these functions write in place or cut a file, so no command can go around the journal.
 claim never uses io.File.write_at except [data_file.DataFile.write, data_file.undo]
@@ -70,6 +72,7 @@ fn run(store: Path, command: Command) {
     }
     :delete_range(name, first, last) => delete(store, name, [KeyRange { first, last }])
     :shrink(plan) => run_shrink(store, plan)
+    :repack(name, plan) => run_repack(store, name, plan)
     :stats => print_stats(store)
     :check => {
       reading(store, audit.verify)
@@ -165,7 +168,7 @@ fn run_shrink(store: Path, plan: Shrink) {
   var total = report_step(store, plan.pages)
   if not plan.all { return }
   while total.free_pages > 0 {
-    if tasks.sleep(plan.pause) is not :woke { fail io.error(store, :canceled) }
+    pause(store, plan.pause)
     total = total.followed_by(report_step(store, plan.pages))
   }
 
@@ -182,6 +185,31 @@ fn summary(report: shrink.Report) -> Text {
   moved = counted(report.pages_moved, "page")
   left = counted(report.free_pages, "free page")
   "moved {moved}, returned {report.bytes_returned} bytes, {left} left"
+}
+
+fn pause(store: Path, duration: Duration) {
+  if tasks.sleep(duration) is not :woke { fail io.error(store, :canceled) }
+}
+
+fn run_repack(store: Path, name: Str?, plan: Repack) {
+  var job = reading(store, pager => repack.Job(pager, name))
+  var total = report_repack_step(store, edit job, plan.pages)
+  while not job.is_finished {
+    pause(store, plan.pause)
+    total = total.followed_by(report_repack_step(store, edit job, plan.pages))
+  }
+
+  Console.print("in all: {repack_summary(total)}")
+}
+
+fn report_repack_step(store: Path, edit job: repack.Job, max_pages: Size) -> repack.Report {
+  report = job.step(store, max_pages)
+  if not report.is_empty() { Console.print(repack_summary(report)) }
+  report
+}
+
+fn repack_summary(report: repack.Report) -> Text {
+  "freed {counted(report.pages_freed, "page")}, {summary(report.shrinking)}"
 }
 
 // Unlike `with_noun`, this puts no commas in the number, so that a script can read it.

@@ -415,6 +415,40 @@ test "a cut that was killed before its sync is made to last by the next shrink" 
   })
 }
 
+fn event_rows(keys: [Int]) -> Text {
+  keys.map(key => "{key}\tevent {key} {".".repeat(22)}\n").join("")
+}
+
+test "a repack fills leaves that a deletion has thinned" with scenarios {
+  with_store(() => {
+    _ = ebb("drop pets") + ebb("create events")
+    expect ebb("load events", event_rows([1, 2, 3, 4, 5, 6, 7, 8, 9])) == "loaded 9 rows\n"
+    expect ebb("delete events 2 5 8") == "deleted 3 rows\n"
+
+    before = data_bytes()
+    expect run_command("db repack orders") == refusal("there's no table named orders")
+    expect run_command("db repack --pages 0").exit_code == 2 and data_bytes() == before
+
+    expect ebb(each("repack", "repack events")).lines() == [
+      "freed 1 page, moved 0 pages, returned 128 bytes, 0 free pages left",
+      "in all: freed 1 page, moved 0 pages, returned 128 bytes, 0 free pages left",
+    ]
+
+    expect ebb("scan events") == event_rows([1, 3, 4, 6, 7, 9]) and ebb("check") == "ok\n"
+  })
+}
+
+const nothing_repacked =
+  "in all: freed 0 pages, moved 0 pages, returned 0 bytes, 0 free pages left\n"
+
+test "a repack with nothing to do prints only its total, and changes no byte" with scenarios {
+  with_store(() => {
+    if each(false, true) { _ = ebb("drop pets") + ebb("shrink") }
+    before = data_bytes()
+    expect ebb("repack --pages {each(1, 1000)}") == nothing_repacked and data_bytes() == before
+  })
+}
+
 // Runs a command, and then puts one page back as it was, as if the disk had lost that write.
 fn lose_write(id: Int, page_size: Int, arguments: Str, input: [u8] = []) {
   (start, end) = (id * page_size, (id + 1) * page_size)

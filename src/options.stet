@@ -17,6 +17,7 @@ pub type Command =
   | delete(table: TableName, keys: KeyList)  // delete the rows with these keys
   | delete_range(table: TableName, first: Int, last: Int)  // delete the rows from FIRST to LAST
   | shrink(Shrink)  // move pages into holes, and cut the file
+  | repack(table: TableName?, Repack)  // fill pages that are partly full, and shrink
   | stats  // print the file's size, and how much is free
   | check  // verify every page in use, and the pointer map
 
@@ -29,11 +30,19 @@ pub data Scan {
   to: Int?,    // the highest key to print
 }
 
+const default_pages = 1000
+const default_pause = 10ms
+
 pub data Shrink {
-  pages: Size = 1000,      // the most pages to move in a step
-  all: Bool,               // take steps until no free page remains
-  pause: Duration = 10ms,  // how long other commands get between steps
+  pages: Size = default_pages,      // the most pages to move in a step
+  all: Bool,                        // take steps until no free page remains
+  pause: Duration = default_pause,  // how long other commands get between steps
 } where pages > 0 or not all, "--all would never finish with --pages 0"
+
+pub data Repack {
+  pages: Size = default_pages,      // the most pages to pack in a step, and the most to move
+  pause: Duration = default_pause,  // how long other commands get between steps
+} where pages > 0, "a repack would never finish with --pages 0"
 
 pub type TableName = Text where is_table_name(it), "can't be empty or have control characters"
 pub type KeyList = List<Int> where it.size > 0

@@ -33,7 +33,7 @@ pub fn step(store: Path, max_moves: Size, cache_bytes: Size = default_cache_byte
 }
 
 // Returns how many pages it moved.
-fn compact(edit pager: Pager, max_moves: Size) -> Size {
+pub fn compact(edit pager: Pager, max_moves: Size) -> Size {
   claim Pager.move_to_lowest_hole.calls.size <= max_moves
   claim if succeeds { result == Pager.move_to_lowest_hole.calls.size }
 

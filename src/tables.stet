@@ -13,7 +13,7 @@ pub type TableError = missing(name: Text) | exists(name: Text)
 data Link { previous: PageId, id: PageId, entry: Table }
 
 pub fn create(edit pager: Pager, name: Str) {
-  if find(pager, other => other == name.bytes) is not none { fail TableError.exists(name) }
+  if find(pager, (other, _) => other == name.bytes) is not none { fail TableError.exists(name) }
   root = tree.create(edit pager)
   entry = Table { name: values.save(edit pager, name), root, next: pager.header().first_table }
   id = pager.add(:table(entry))
@@ -37,11 +37,30 @@ pub fn root_to_change(edit pager: Pager, name: Str) -> PageId {
   pager.look(link.id, _ => link.entry.root)
 }
 
+// Does that for several tables in one pass, and leaves out any that don't exist.
+pub fn roots_to_change(edit pager: Pager, wanted: Set<List<u8>>) -> Map<List<u8>, PageId> {
+  var links = Map<List<u8>, Link>()
+  _ = find(pager, (name, link) => {
+    if wanted.has(name) { links[name] = link }
+    links.size == wanted.size
+  })
+
+  for _, link in links {
+    pager.look(link.id, _ => {})
+  }
+
+  Map.of_pairs(links.map((name, link) => (copy name, link.entry.root)))
+}
+
 // Returns the tables' names, in the order of their bytes.
-pub fn names(pager: Pager) -> List<List<u8>> {
-  var found = List<List<u8>>()
-  _ = find(pager, name => {
-    found.push(name)
+pub fn names(pager: Pager) -> List<List<u8>> { roots(pager, none).map(table => table.0) }
+
+// Returns each table's name and root in that order, or just those of the one that's named.
+pub fn roots(pager: Pager, only: Str?) -> List<(List<u8>, PageId)> {
+  if only is some(name) { return [(copy name.bytes, named(pager, name).entry.root)] }
+  var found = List<(List<u8>, PageId)>()
+  _ = find(pager, (name, link) => {
+    found.push((copy name, link.entry.root))
     false
   })
 
@@ -49,17 +68,18 @@ pub fn names(pager: Pager) -> List<List<u8>> {
 }
 
 fn named(pager: Pager, name: Str) -> Link {
-  find(pager, other => other == name.bytes) else fail TableError.missing(name)
+  find(pager, (other, _) => other == name.bytes) else fail TableError.missing(name)
 }
 
-fn find(pager: Pager, is_wanted: fn([u8]) -> Bool) -> Link? {
+fn find(pager: Pager, is_wanted: fn([u8], Link) -> Bool) -> Link? {
   var previous: PageId = header_page, next = pager.header().first_table
   for _ in 0..pager.space().page_count {
     id = try next
     :table(entry) = pager.fetch(id) else fail damaged(id, not_table)
-    if is_wanted(values.read(pager, entry.name)) { return Link { previous, id, entry } }
+    link = Link { previous, id, entry }
+    if is_wanted(values.read(pager, link.entry.name), link) { return link }
     previous = id
-    next = entry.next
+    next = link.entry.next
   }
 
   fail damaged(previous, "is in a chain of tables that never ends")

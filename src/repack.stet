@@ -1,0 +1,71 @@
+// Packs tables in steps, and gives back the pages that this frees.
+import ./packing
+import ./pager { Pager, changing, default_cache_bytes }
+import ./shrink
+import ./sweep { Sweep }
+import ./tables
+
+pub data Report { pages_freed: Int, shrinking: shrink.Report }
+
+pub fn Report.followed_by(self, next: Report) -> Report {
+  Report {
+    pages_freed: @pages_freed + next.pages_freed,
+    shrinking: @shrinking.followed_by(next.shrinking),
+  }
+}
+
+pub fn Report.is_empty(self) -> Bool {
+  @pages_freed == 0 and @shrinking.pages_moved == 0 and @shrinking.bytes_returned == 0
+}
+
+// What a repack has left to do. None of it is saved, and it names no page, so other commands may
+// change anything between two steps.
+pub type Job {
+  sweeps: List<Sweep>,  // The next is last.
+  pub readonly is_finished: Bool = false,
+}
+
+// Begins a repack of every table, or of just the one that's named.
+pub fn Job.new(pager: Pager, only: Str?) -> Job {
+  Job { sweeps: tables.roots(pager, only).reversed().map(((name, _)) => Sweep(name)) }
+}
+
+// Takes one step, which is one transaction. If it fails, the job can't go on.
+pub fn Job.step(
+  edit self,
+  store: Path,
+  max_pages: Size,
+  cache_bytes: Size = default_cache_bytes,
+) -> Report {
+  var pages_freed = 0, pages_moved = 0, free_pages: Size = 0
+  bytes_returned = changing(store, cache_bytes, (edit pager) => {
+    pages_freed = pack(edit pager, edit @sweeps, max_pages)
+    pages_moved = shrink.compact(edit pager, max_pages)
+    free_pages = pager.space().free_count
+  })
+
+  @is_finished = @sweeps.is_empty() and free_pages == 0
+  Report { pages_freed, shrinking: shrink.Report { pages_moved, bytes_returned, free_pages } }
+}
+
+// Returns how many pages it freed.
+fn pack(edit pager: Pager, edit sweeps: List<Sweep>, max_pages: Size) -> Int {
+  free_before = pager.space().free_count
+
+  // Each table takes at least one of the step's pages, so it can't reach more than these.
+  names = Set.of(sweeps.last_items(max_pages).map(sweep => sweep.table))
+  roots = tables.roots_to_change(edit pager, names)
+  for _ in 0..max_pages {
+    edit sweep = sweeps.last() else break
+    next: packing.Next = if roots.get(sweep.table) is some(root) {
+      packing.pack_page(edit pager, root, sweep.level, sweep.key)
+    } else {
+      :nothing  // The table has been dropped.
+    }
+
+    if not sweep.advance(next) { _ = sweeps.pop() }
+    pager.make_room()
+  }
+
+  pager.space().free_count - free_before
+}
