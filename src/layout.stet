@@ -33,6 +33,16 @@ pub fn is_movable(page_size: PageSize, id: PageId) -> Bool {
   id != header_page and not is_map_page(page_size, id)
 }
 
+// Returns how many of a file's pages are neither the header nor part of the map.
+pub fn movable_pages_in(page_size: PageSize, page_count: PageCount) -> Int {
+  page_count - 1 - (page_count - 1).ceil_div(entries_per_map_page(page_size) + 1)
+}
+
+// Returns how many pages the shortest file with that many movable pages has.
+pub fn page_count_for(page_size: PageSize, movable_pages: Int) -> Int {
+  1 + movable_pages.ceil_div(entries_per_map_page(page_size)) + movable_pages
+}
+
 pub fn map_slot(page_size: PageSize, id: PageId) -> MapSlot {
   require is_movable(page_size, id)
 
@@ -56,4 +66,16 @@ test map_slot {
   128, 31    => MapSlot { page: 1, index: 29 }
   128, 33    => MapSlot { page: 32, index: 0 }
   4096, 1025 => MapSlot { page: 1024, index: 0 }
+}
+
+test "a file's movable pages are counted, and the shortest file for them is found" {
+  var movable = 0, shortest = 1
+  for id in 0..100 {
+    if is_movable(128, id) {
+      movable += 1
+      shortest = id + 1
+    }
+
+    expect movable_pages_in(128, id + 1) == movable and page_count_for(128, movable) == shortest
+  }
 }

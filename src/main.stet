@@ -9,6 +9,7 @@ import system
 import tasks
 import ./audit
 import ./data_file { OpenError }
+import ./forecast
 import ./journal
 import ./options { Command, Options, Repack, Scan, Shrink }
 import ./page { Damaged }
@@ -25,7 +26,7 @@ claim never uses data_file.DataFile.skip_journal_for except [pager.Pager.add]
 
 // Only a read may use a root that the map hasn't confirmed.
 claim never uses tables.root_of except [get, print_rows]
-claim never uses tables.roots except [tables.names, repack.Job.new]
+claim never uses tables.roots except [tables.names, forecast.of, repack.Job.new]
 
 // Only these functions write in place or cut a file, so no command can go around the journal.
 claim never uses io.File.write_at except [data_file.DataFile.write, data_file.undo]
@@ -81,10 +82,12 @@ fn run(store: Path, command: Command) {
   }
 }
 
-// A name is saved as the command line's text, which has an escape for each byte that isn't UTF-8.
 fn print_tables(store: Path) {
-  for name in reading(store, tables.names) { print_line(system.raw_name_bytes(name.utf8_lossy())) }
+  for name in reading(store, tables.names) { print_line(as_given(name)) }
 }
+
+// A name is saved as the command line's text, which has an escape for each byte that isn't UTF-8.
+fn as_given(name: [u8]) -> List<u8> { system.raw_name_bytes(name.utf8_lossy()) }
 
 fn put(store: Path, name: Str, key: Int, value: [u8]) {
   changing(store, (edit pager) => {
@@ -192,6 +195,7 @@ fn pause(store: Path, duration: Duration) {
 }
 
 fn run_repack(store: Path, name: Str?, plan: Repack) {
+  if plan.dry_run { return print_forecast(store, name) }
   var job = reading(store, pager => repack.Job(pager, name))
   var total = report_repack_step(store, edit job, plan.pages)
   while not job.is_finished {
@@ -210,6 +214,16 @@ fn report_repack_step(store: Path, edit job: repack.Job, max_pages: Size) -> rep
 
 fn repack_summary(report: repack.Report) -> Text {
   "freed {counted(report.pages_freed, "page")}, {summary(report.shrinking)}"
+}
+
+fn print_forecast(store: Path, name: Str?) {
+  expected = reading(store, pager => forecast.of(pager, name))
+  for table in expected.tables {
+    sizes = "{counted(table.pages, "page")}, {table.pages_when_packed} when packed"
+    print_line(concat([as_given(table.name), ": ", sizes]))
+  }
+
+  print_line("would return {expected.bytes_returned} bytes")
 }
 
 // Unlike `with_noun`, this puts no commas in the number, so that a script can read it.

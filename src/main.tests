@@ -426,8 +426,11 @@ test "a repack fills leaves that a deletion has thinned" with scenarios {
     expect ebb("delete events 2 5 8") == "deleted 3 rows\n"
 
     before = data_bytes()
-    expect run_command("db repack orders") == refusal("there's no table named orders")
-    expect run_command("db repack --pages 0").exit_code == 2 and data_bytes() == before
+    expect ebb("repack --dry-run") == "events: 4 pages, 3 when packed\nwould return 128 bytes\n"
+    for command in ["db repack", "db repack --dry-run"] {
+      expect run_command("{command} orders") == refusal("there's no table named orders")
+      expect run_command("{command} --pages 0").exit_code == 2 and data_bytes() == before
+    }
 
     expect ebb(each("repack", "repack events")).lines() == [
       "freed 1 page, moved 0 pages, returned 128 bytes, 0 free pages left",
@@ -446,6 +449,33 @@ test "a repack with nothing to do prints only its total, and changes no byte" wi
     if each(false, true) { _ = ebb("drop pets") + ebb("shrink") }
     before = data_bytes()
     expect ebb("repack --pages {each(1, 1000)}") == nothing_repacked and data_bytes() == before
+  })
+}
+
+test "a dry run counts long values and not names, and all that the file would lose" with scenarios {
+  with_store(() => {
+    long_name = "a".repeat(200)
+    _ = ebb("create {long_name}") + ebb("put pets 1 {"x".repeat(300)}")
+    _ = ebb("put pets 2 {"y".repeat(116 * 30)}") + ebb("delete pets 2")
+    write_file("db/data", concat([data_bytes(), List.filled(128, u8(0))]))  // A cut was killed.
+
+    // That's 30 free pages, one of the map and one past the end.
+    expect ebb("repack --dry-run").lines() == [
+      "{long_name}: 1 page, 1 when packed",
+      "pets: 4 pages, 4 when packed",
+      "would return 4096 bytes",
+    ]
+
+    expect ebb("repack pets --dry-run") == "pets: 4 pages, 4 when packed\nwould return 4096 bytes\n"
+    expect ebb("repack").ends_with("returned 4096 bytes, 0 free pages left\n")
+  })
+}
+
+test "a dry run goes beside another read" with scenarios {
+  with_holes(() => {
+    other_read = data_file.DataFile.open_to_read("db")
+    expect start_command("db repack --dry-run").wait_for_exit(100ms) == 0
+    _ = take other_read
   })
 }
 

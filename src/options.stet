@@ -40,10 +40,12 @@ pub data Shrink {
 } where pages > 0 or not all, "--all would never finish with --pages 0"
 
 pub data Repack {
-  pages: Size = default_pages,      // the most pages to pack in a step, and the most to move
-  pause: Duration = default_pause,  // how long other commands get between steps
-} where pages > 0, "a repack would never finish with --pages 0"
+  pages: PositiveSize = default_pages,  // the most pages to pack in a step, and the most to move
+  pause: Duration = default_pause,      // how long other commands get between steps
+  dry_run: Bool,                        // say what it would return, and change nothing
+}
 
+pub type PositiveSize = Size where it >= 1
 pub type TableName = Text where is_table_name(it), "can't be empty or have control characters"
 pub type KeyList = List<Int> where it.size > 0
 

@@ -3,6 +3,7 @@ import random
 import system { FakeDisk }
 import ./audit
 import ./data_file
+import ./forecast
 import ./pager { reading }
 import ./shapes { Rows, add_ragged_table, fewest_pages, pages_from, rows_of }
 import ./tree
@@ -81,6 +82,28 @@ test "every step keeps the rows and reports truly, and the last leaves the fewes
   packed = io.read("db/data")
   run_to_end(only, 1 + rng.below(50))
   expect io.read("db/data") == packed
+}
+
+test "a repack gives exactly the pages and bytes that were forecast" (seed: u64) {
+  var rng = random.new(seed)
+  create_ragged_store(150, edit rng)
+  only: Text? = if rng.below(2) == 0 { rng.choice(table_names) } else { none }
+  (before, size_before) = (contents(), file_size())
+  expected = reading("db", pager => forecast.of(pager, only))
+  run_to_end(only, 1 + rng.below(100))
+  after = contents()
+
+  var found = List<forecast.TableForecast>()
+  for at, name in table_names {
+    if only is not none and only != name { continue }
+    found.push(forecast.TableForecast {
+      name: name.bytes,
+      pages: before.pages[at],
+      pages_when_packed: after.pages[at],
+    })
+  }
+
+  expect expected == forecast.Forecast { tables: found, bytes_returned: size_before - file_size() }
 }
 
 // Each leaf could hold three rows.

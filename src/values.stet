@@ -24,16 +24,27 @@ pub fn save(edit pager: Pager, bytes: [u8]) -> Value {
 pub fn read(pager: Pager, take value: Value) -> List<u8> {
   match take value {
     :short(bytes) => bytes
-    :long(first) => read_chain(pager, first)
+    :long(first) => {
+      var bytes = List<u8>()
+      each_piece(pager, first, piece => bytes.extend(piece))
+      bytes
+    }
   }
 }
 
-fn read_chain(pager: Pager, first: PageId) -> List<u8> {
-  var bytes = List<u8>(), id = first
+// Returns how many pages of its own a value has.
+pub fn page_count(pager: Pager, value: Value) -> Int {
+  var count = 0
+  if value is :long(first) { each_piece(pager, first, _ => count += 1) }
+  count
+}
+
+fn each_piece(pager: Pager, first: PageId, visit: fn([u8])) {
+  var id = first
   for _ in 0..pager.space().page_count {
     :overflow(piece) = pager.fetch(id) else fail damaged(id, not_overflow)
-    bytes.extend(piece.bytes)
-    id = piece.next else return bytes
+    visit(piece.bytes)
+    id = piece.next else return
   }
 
   fail damaged(first, "begins a value that never ends")

@@ -1,0 +1,89 @@
+// Works out what a repack would do, by reading each of its pages once and keeping none.
+import ./layout { PageId, PageSize, header_page }
+import ./page { damaged }
+import ./page_format { max_children, row_bytes }
+import ./pager { Pager }
+import ./tables
+import ./tree
+import ./values
+
+pub data Forecast { tables: List<TableForecast>, bytes_returned: Int }
+
+// The pages are those of the table's tree and its long values.
+pub data TableForecast { name: List<u8>, pages: Int, pages_when_packed: Int }
+
+// Covers every table, or just the one that's named.
+pub fn of(pager: Pager, only: Str?) -> Forecast {
+  space = pager.space()
+  in_use = layout.movable_pages_in(pager.page_size, space.page_count) - space.free_count
+  var forecasts = List<TableForecast>(), uncounted = in_use
+  for (name, root) in tables.roots(pager, only) {
+    forecast = of_table(pager, name, root, uncounted)
+    uncounted -= forecast.pages
+    forecasts.push(forecast)
+  }
+
+  kept = in_use - forecasts.sum(table => table.pages - table.pages_when_packed)
+  size_after = layout.page_count_for(pager.page_size, kept) * pager.page_size
+  Forecast { tables: forecasts, bytes_returned: pager.file_size() - size_after }
+}
+
+// Only a damaged table has more than `max_pages`, and counting those might never end.
+fn of_table(pager: Pager, name: [u8], root: PageId, max_pages: Int) -> TableForecast {
+  room = layout.capacity(pager.page_size)
+  var node_pages = 0, value_pages = 0, leaves = FullLeaves {}
+  var pending: List<(PageId, Int)> = [(root, 1)]
+  while pending.pop() is some((id, depth)) {
+    if depth > tree.max_height { fail damaged(id, tree.too_deep) }
+    match pager.fetch(id) {
+      :leaf(rows) => for row in rows {
+        leaves.add(row_bytes(row), room)
+        value_pages += values.page_count(pager, row.value)
+      }
+      :branch(branch) => for child in reverse branch.children { pending.push((child, depth + 1)) }
+      else => fail damaged(id, tree.not_node)
+    }
+
+    node_pages += 1
+    if node_pages + value_pages > max_pages {
+      fail damaged(header_page, "counts fewer pages in use than the tables have")
+    }
+  }
+
+  TableForecast {
+    name,
+    pages: node_pages + value_pages,
+    pages_when_packed: tree_pages(leaves.count, pager.page_size) + value_pages,
+  }
+}
+
+// The leaves that rows take if each is filled before the next is begun.
+data FullLeaves { count: Int = 1, bytes_in_last: Int = 0 }
+
+fn FullLeaves.add(edit self, bytes: Int, room: Size) {
+  if @bytes_in_last + bytes > room {
+    @count += 1
+    @bytes_in_last = 0
+  }
+
+  @bytes_in_last += bytes
+}
+
+// Returns the pages of a tree that has this many leaves, and as few branches as it can.
+fn tree_pages(leaves: Int, page_size: PageSize) -> Int {
+  var pages = leaves, nodes = leaves
+  while nodes > 1 {
+    nodes = nodes.ceil_div(max_children(page_size))
+    pages += nodes
+  }
+
+  pages
+}
+
+test tree_pages {
+  1, 128     => 1
+  10, 128    => 11
+  11, 128    => 14
+  101, 128   => 115
+  5733, 4096 => 5751
+}
