@@ -21,13 +21,16 @@ pub fn Report.is_empty(self) -> Bool {
 // What a repack has left to do. None of it is saved, and it names no page, so other commands may
 // change anything between two steps.
 pub type Job {
-  sweeps: List<Sweep>,  // The next is last.
+  sweeps: List<Sweep>,                   // The next is last.
+  page_count_once_packed: Size? = none,  // After the last step, if that left nothing to pack.
   pub readonly is_finished: Bool = false,
 }
 
 // Begins a repack of every table, or of just the one that's named.
 pub fn Job.new(pager: Pager, only: Str?) -> Job {
-  Job { sweeps: tables.roots(pager, only).reversed().map(((name, _)) => Sweep(name)) }
+  Job {
+    sweeps: tables.roots(pager, only).reversed().map(((name, root)) => Sweep(pager, name, root)),
+  }
 }
 
 // Takes one step, which is one transaction. If it fails, the job can't go on.
@@ -37,14 +40,22 @@ pub fn Job.step(
   max_pages: Size,
   cache_bytes: Size = default_cache_bytes,
 ) -> Report {
-  var pages_freed = 0, pages_moved = 0, free_pages: Size = 0
+  var pages_freed = 0, pages_moved = 0, free_pages: Size = 0, page_count: Size = 0
   bytes_returned = changing(store, cache_bytes, (edit pager) => {
     pages_freed = pack(edit pager, edit @sweeps, max_pages)
     pages_moved = shrink.compact(edit pager, max_pages)
     free_pages = pager.space().free_count
+    page_count = pager.space().page_count
   })
 
-  @is_finished = @sweeps.is_empty() and free_pages == 0
+  // Left to itself, each step now makes the file shorter. But other commands may go on filling
+  // pages and freeing them faster than they're moved.
+  if @sweeps.is_empty() {
+    is_outpaced = @page_count_once_packed is some(last_count) and page_count >= last_count
+    @is_finished = free_pages == 0 or is_outpaced
+    @page_count_once_packed = page_count
+  }
+
   Report { pages_freed, shrinking: shrink.Report { pages_moved, bytes_returned, free_pages } }
 }
 

@@ -4,6 +4,7 @@ import system { FakeDisk }
 import ./audit
 import ./data_file
 import ./forecast
+import ./layout { PageId }
 import ./pager { reading }
 import ./shapes { Rows, add_ragged_table, fewest_pages, pages_from, rows_of }
 import ./tree
@@ -136,4 +137,104 @@ test "a step reads only a few pages of a large table that has nothing to pack" {
     before = Disk.read_at.calls.size
     expect job.step("db", 10).is_empty() and Disk.read_at.calls.size - before < 100
   }
+}
+
+fn put_rows(name: Str, first: Int, count: Int, size: Size = 30) {
+  changing("db", (edit pager) => {
+    root = tables.root_to_change(edit pager, name)
+    for key in first..first + count { tree.put(edit pager, root, key, List.filled(size, 'x')) }
+  })
+}
+
+fn delete_rows(name: Str, keys: [Int]) {
+  changing("db", (edit pager) => {
+    root = tables.root_to_change(edit pager, name)
+    for key in keys {
+      _ = tree.delete(edit pager, root, tree.KeyRange { first: key, last: key })
+    }
+  })
+}
+
+// Returns how many leaves have keys in the range.
+fn leaves_with(pager: Pager, id: PageId, first: Int, end: Int) -> Int {
+  var count = 0
+  match pager.fetch(id) {
+    :leaf(rows) => count = Int(rows.any(row => first <= row.key < end))
+    :branch(branch) => for child in branch.children {
+      count += leaves_with(pager, child, first, end)
+    }
+    else => panic("it's a node")
+  }
+
+  count
+}
+
+test "rows that keep arriving don't keep a repack going, or keep it from the old rows" {
+  // Each table has two runs of old rows, which take 30 leaves apiece and would fit in 20.
+  data_file.create("db", 128)
+  for name in ["busy", "quiet"] {
+    changing("db", (edit pager) => tables.create(edit pager, name))
+    for first in [0, 1_000_000] { put_rows(name, first, 90) }
+    for first in [0, 1_000_000] { delete_rows(name, List.filled_by(30, at => first + 3 * at)) }
+  }
+
+  // The new rows go before them all, between the runs, or after.
+  start = each(-1_000_000, 1000, 2_000_000)
+  var job = begin(), steps = 0
+  while not job.is_finished {
+    expect steps < 200
+    put_rows("busy", start + 12 * steps, 12)
+    _ = job.step("db", 2)
+    steps += 1
+  }
+
+  expect contents().rows.map(rows => rows.size) == [120 + 12 * steps, 120]
+  reading(
+    "db",
+    pager => for first in [0, 1_000_000] {
+      expect leaves_with(pager, tables.root_of(pager, "busy"), first, first + 90) <= 22
+      expect leaves_with(pager, tables.root_of(pager, "quiet"), first, first + 90) == 20
+    },
+  )
+}
+
+test "a long value that keeps being replaced doesn't keep a repack going" {
+  create_with_leaves_of(2, 10)
+  var job = begin(), steps = 0
+  while not job.is_finished {
+    expect steps < 50
+    put_rows("t", 0, 1, size: 2000)
+    _ = job.step("db", 1)
+    steps += 1
+  }
+
+  expect contents().free_pages > 0
+}
+
+test "a table that's dropped at any point is no error, and its pages are returned" {
+  create_with_leaves_of(2, 12)
+  changing("db", (edit pager) => tables.create(edit pager, "u"))
+  put_rows("u", 0, 1, size: 2000)
+  delete_rows("t", [0, 1, 3, 4])
+  var job = begin(each(none, "t"))
+  for _ in 0..each(0..8) { _ = job.step("db", 2) }
+  is_running = not job.is_finished
+  changing("db", (edit pager) => tables.drop(edit pager, "t"))
+  while not job.is_finished { _ = job.step("db", 2) }
+  expect (contents().free_pages == 0) == is_running and contents().pages == [19]
+}
+
+test "two repacks and a shrink, in any order of steps, leave the fewest pages" (seed: u64) {
+  var rng = random.new(seed)
+  create_ragged_store(100, edit rng)
+  rows = contents().rows
+  var jobs: List<Job> = [begin()]
+  while jobs.any(job => not job.is_finished) {
+    if jobs.size == 1 and rng.below(5) == 0 { jobs.push(begin()) }
+    if rng.below(5) == 0 { _ = shrink.step("db", rng.below(10)) }
+    edit job = jobs[rng.below(jobs.size)]
+    if not job.is_finished { _ = job.step("db", 1 + rng.below(20)) }
+  }
+
+  expect contents() == Contents { rows, pages: rows.map(fewest_pages), free_pages: 0 }
 }

@@ -1,24 +1,93 @@
 // Keeps a repack's place in one table. It goes along each level in turn, from the leaves up.
+//
+// Rows may arrive ahead of it faster than it packs, and anywhere among the keys. So it divides the
+// keys into stretches as it begins, and leaves a stretch that proves far longer than it was then.
+import ./layout { PageId }
 import ./packing { Next }
+import ./page { damaged }
+import ./page_format { max_children }
+import ./pager { Pager }
+import ./tree
+
+// With more, fewer old rows are skipped along with the new, but a repack reads more as it begins.
+const max_stretches = 64
 
 pub type Sweep {
   pub readonly table: List<u8>,
+  fences: List<Int>,  // The key at which each stretch but the last ends.
+  allowance: Int,     // How many pages of a level may be packed in one stretch.
   pub readonly level: Size = 0,
   pub readonly key: Int = Int.min_value(),
+  stretch: Size = 0,
+  packed_in_stretch: Int = 0,
 }
 
-pub fn Sweep.new(take table: List<u8>) -> Sweep { Sweep { table } }
+// A node, and the lowest key of its range.
+data Subtree { low: Int, id: PageId }
+
+pub fn Sweep.new(pager: Pager, take table: List<u8>, root: PageId) -> Sweep {
+  var subtrees: List<Subtree> = [Subtree { low: Int.min_value(), id: root }]
+  while subtrees.size < max_stretches and pager.fetch(subtrees[0].id) is :branch(_) {
+    subtrees = subtrees.flat_map(subtree => children_of(pager, subtree))
+  }
+
+  // If nothing else changes the table, each key that a level's packing comes to is in a later leaf,
+  // of those that are there now. So half of this allowance is always enough.
+  per_stretch = subtrees.size.ceil_div(max_stretches)
+  Sweep {
+    table,
+    fences: subtrees[per_stretch..].chunks(per_stretch).map(stretch => stretch[0].low),
+    allowance: 2 * per_stretch * most_leaves_at_height_of(pager, subtrees[0].id),
+  }
+}
+
+fn children_of(pager: Pager, parent: Subtree) -> List<Subtree> {
+  :branch(branch) = pager.fetch(parent.id) else fail damaged(parent.id, tree.not_like_neighbor)
+  List.filled_by(branch.children.size, at => {
+    Subtree { low: if at == 0 { parent.low } else { branch.keys[at - 1] }, id: branch.children[at] }
+  })
+}
+
+// Returns the most leaves that this node, or any other on its level, can have.
+fn most_leaves_at_height_of(pager: Pager, top: PageId) -> Int {
+  var leaves = 1, id = top
+  for _ in 0..tree.max_height {
+    :branch(branch) = pager.fetch(id) else return leaves
+    leaves = min(leaves * max_children(pager.page_size), pager.space().page_count)
+    id = branch.children[0]
+  }
+
+  fail damaged(id, tree.too_deep)
+}
 
 // Goes on from a page that has been packed. Returns false if the table is finished.
 pub fn Sweep.advance(edit self, next: Next) -> Bool {
   match next {
-    :key(key) => @key = key
-    :level_above => {
-      @level += 1
-      @key = Int.min_value()
+    :key(key) => {
+      @move_to(key)
+      @packed_in_stretch += 1
+      if @packed_in_stretch > @allowance {
+        if @fences.get(@stretch) is some(end) { @move_to(end) } else { @climb() }
+      }
     }
+    :level_above => @climb()
     :nothing => return false
   }
 
   true
+}
+
+fn Sweep.move_to(edit self, key: Int) {
+  @key = key
+  while @fences.get(@stretch) is some(end) and key >= end {
+    @stretch += 1
+    @packed_in_stretch = 0
+  }
+}
+
+fn Sweep.climb(edit self) {
+  @level += 1
+  @key = Int.min_value()
+  @stretch = 0
+  @packed_in_stretch = 0
 }
