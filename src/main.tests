@@ -313,6 +313,7 @@ type Action =
   | thin_out(Name)
   | recreate(Name)
   | shrink(StepPages)
+  | repack(Name, StepPages)
 
 // The model is a Map of the rows of both tables.
 type Model = Map<(Name, Int), Text>
@@ -345,6 +346,15 @@ fn apply(edit model: Model, action: Action) {
       [moved, returned, left] = numbers_in(ebb("shrink --pages {limit}")) else panic("no report")
       expect moved <= limit and (moved == limit or left == 0)
       expect returned == size_before - data_bytes().size and returned >= moved * 128
+    }
+    :repack(name, limit) => {
+      size_before = data_bytes().size
+      [pages, packed, promised] =
+        numbers_in(ebb("repack {name.name} --dry-run")) else panic("no forecast")
+      [.., freed, _, returned, left] =
+        numbers_in(ebb("repack {name.name} --pages {limit + 1}")) else panic("no report")
+      expect (freed, returned, left) == (pages - packed, promised, 0)
+      expect returned == size_before - data_bytes().size
     }
   }
 }
@@ -479,6 +489,105 @@ test "a dry run goes beside another read" with scenarios {
   })
 }
 
+// Every sixth has a long value.
+fn thin_rows(keys: [Int]) -> Text {
+  keys.map(key => "{key}\t{key.zero_pad(if key % 6 == 0 { 60 } else { 30 })}\n").join("")
+}
+
+fn kept_keys() -> List<Int> {
+  List.filled_by(36, key => Int(key)).filter(key => key % 3 != 1)
+}
+
+// Runs a scene with a table of three levels whose leaves have room to spare.
+fn with_thin_leaves(scene: fn()) {
+  with_store(() => {
+    keys = List.filled_by(36, key => Int(key))
+    _ = ebb("load pets", thin_rows(keys))
+    _ = ebb("delete pets {keys.filter(key => key % 3 == 1).map(key => "{key}").join(" ")}")
+    scene()
+  })
+}
+
+fn expect_thin_rows_kept() {
+  expect ebb("scan pets") == thin_rows(kept_keys()) and ebb("check") == "ok\n"
+}
+
+const all_packed = "pets: 15 pages, 15 when packed\nwould return 0 bytes\n"
+
+test "a repack prints a line for each step that did something, and their sum" with scenarios {
+  with_thin_leaves(() => {
+    output = ebb("repack --pages {each(1, 2, 5)}")
+    lines = output.lines()
+    steps = lines[..lines.size - 1].map(numbers_in)
+    expect steps.size > 1 and steps.all(numbers => numbers[..3].sum() > 0)
+    [freed, moved, returned] =
+      List.filled_by(3, at => steps.sum(numbers => numbers[at])) else panic("there are three")
+    expect numbers_in(lines[lines.size - 1]) == [freed, moved, returned, 0]
+    expect ebb("repack --dry-run") == all_packed
+  })
+}
+
+test "whatever stops a repack, the rows are the same and the next one finishes" with scenarios {
+  with_thin_leaves(() => {
+    size_before = data_bytes().size
+    simulate(() => { _ = run_command("db repack --pages 6") })
+    expect data_bytes().size <= size_before
+    expect_thin_rows_kept()
+
+    // A power cut after the dry run may undo a killed step's cut, so each has its own starting
+    // size.
+    size_at_dry_run = data_bytes().size
+    [_, _, promised] = numbers_in(ebb("repack --dry-run")) else panic("no forecast")
+    size_after = size_at_dry_run - promised
+    to_return = data_bytes().size - size_after
+    expect ebb("repack").ends_with("returned {to_return} bytes, 0 free pages left\n")
+    scenarios.power_loss()
+    expect data_bytes().size == size_after and ebb("repack --dry-run") == all_packed
+    expect_thin_rows_kept()
+  })
+}
+
+test "a command that runs beside a step of a repack acts as if they took turns" with scenarios {
+  other = each("db repack", "db shrink", "db put pets 8 cat", "db drop pets", "db repack --dry-run")
+  with_thin_leaves(() => check_concurrent("db repack", other, reads: ["db scan pets", "db check"]))
+}
+
+test "other commands go on between the steps of a repack, and may drop its table" with scenarios {
+  with_thin_leaves(() => {
+    repacking = start_command("db repack pets --pages 1 --pause 1s")
+    var keys = kept_keys()
+    for key in [1, 34, 16, 100] {
+      scenarios.wait(1500ms)
+      _ = ebb("load pets", thin_rows([key])) + ebb("delete pets {key + 1}") + ebb("shrink")
+      keys = (keys + [key]).filter(other => other != key + 1).sorted()
+      expect ebb("scan pets") == thin_rows(keys) and repacking.exit_code() is none
+    }
+
+    is_dropped = each(false, true)
+    if is_dropped { _ = ebb("drop pets") }
+    expect repacking.wait_for_exit(5m) == 0 and ebb("stats").ends_with("free pages: 0\n")
+    expect ebb("check") == "ok\n" and (is_dropped or ebb("scan pets") == thin_rows(keys))
+  })
+}
+
+test "a repack that meets a damaged page keeps the steps that it has made" with scenarios {
+  with_thin_leaves(() => {
+    (good, bad) = (26.zero_pad(30), "x".repeat(30))
+    write_file("db/data", data_bytes().replace(good, bad))
+    size_before = data_bytes().size
+    expect_refused_as_damaged("repack --dry-run")
+
+    outcome = run_command("db repack --pages 1")
+    expect outcome.exit_code == 1 and outcome.stderr.ends_with("fails its checksum\n")
+    returned = outcome.stdout.lines().sum(line => numbers_in(line)[2])
+    expect returned > 0 and returned == size_before - data_bytes().size
+    expect not outcome.stdout.contains("in all")
+
+    write_file("db/data", data_bytes().replace(bad, good))
+    expect_thin_rows_kept()
+  })
+}
+
 // Runs a command, and then puts one page back as it was, as if the disk had lost that write.
 fn lose_write(id: Int, page_size: Int, arguments: Str, input: [u8] = []) {
   (start, end) = (id * page_size, (id + 1) * page_size)
@@ -566,6 +675,7 @@ type Change =
   | load(first: NearKey, count: NearKey)
   | delete_range(NearKey, NearKey)
   | shrink(StepPages)
+  | repack
 
 fn succeeds_or_finds_damage(arguments: Str, input: [u8] = []) -> ignorable Bool {
   outcome = run_command("db {arguments}", input: input)
@@ -579,6 +689,7 @@ fn try_change_to_pets(change: Change) -> ignorable Bool {
     :load(first, count) => succeeds_or_finds_damage("load pets", sample_rows(first, first + count))
     :delete_range(a, b) => succeeds_or_finds_damage("delete-range pets {min(a, b)} {max(a, b)}")
     :shrink(limit) => succeeds_or_finds_damage("shrink --pages {limit}")
+    :repack => succeeds_or_finds_damage("repack pets")
   }
 }
 

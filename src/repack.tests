@@ -5,6 +5,7 @@ import ./audit
 import ./data_file
 import ./forecast
 import ./layout { PageId }
+import ./page_format
 import ./pager { reading }
 import ./shapes { Rows, add_ragged_table, fewest_pages, pages_from, rows_of }
 import ./tree
@@ -237,4 +238,47 @@ test "two repacks and a shrink, in any order of steps, leave the fewest pages" (
   }
 
   expect contents() == Contents { rows, pages: rows.map(fewest_pages), free_pages: 0 }
+}
+
+test "at no point in a repack is the file longer, or is there more than a small journal" {
+  create_with_leaves_of(2, 200)
+  Fs.max_file_size = file_size()
+  Fs.free_bytes = 30 * 128
+  var job = begin()
+  while not job.is_finished {
+    _ = job.step("db", 3, cache_bytes: 0)
+    Fs.max_file_size = file_size()
+    Fs.free_bytes = 30 * 128
+    expect io.list_names("db") == ["data"]
+  }
+
+  expect contents().pages == [fewest_pages(contents().rows[0])]
+}
+
+test "a page that's wrong, with a good checksum, causes no panic and no endless loop" (seed: u64) {
+  var rng = random.new(seed)
+  create_ragged_store(40, edit rng)
+  page_count = file_size() / 128
+  for _ in 0..=rng.below(3) {
+    id = 1 + rng.below(page_count - 1)
+    (page, other) = reading("db", pager => {
+      (pager.fetch(id), pager.fetch(1 + rng.below(page_count - 1)))
+    })
+
+    // It points elsewhere, or twice to one page, or is another page altogether.
+    pointers = page.pointers()
+    tampered = if rng.choice(pointers) is some(from) and rng.choice(pointers) is some(to) {
+      page.repointed(from, if from == to { rng.below(page_count + 1) } else { to })
+    } else {
+      other
+    }
+
+    io.open_to_write("db/data").write_at(id * 128, page_format.encode(tampered, id, 128))
+  }
+
+  // Each of these may fail, as long as it ends.
+  for name in table_names {
+    _ = reading("db", pager => forecast.of(pager, name)) catch _ {}
+    run_to_end(name, 1 + rng.below(30)) catch _ {}
+  }
 }
