@@ -1,0 +1,84 @@
+#!/bin/sh
+# Repacks with the real program: a large table, and then with kills and beside a writer.
+set -eu
+
+# Prints a table's rows, less the 30% or so that `thin` deletes.
+kept() { awk -F '\t' '$1 * 7919 % 1009 >= 303' "$1"; }
+
+thin() {
+  awk -F '\t' '$1 * 7919 % 1009 < 303 { print $1 }' "$2" | xargs "$PROGRAM" "$1" delete events > /dev/null
+}
+
+echo 'A million rows give just what the dry run said, and take no more than a new store.'
+awk 'BEGIN { for (key = 1; key <= 1000000; key++) printf "%d\t%060d\n", key, key }' > rows
+kept rows > expected
+"$PROGRAM" db init
+"$PROGRAM" db create events
+"$PROGRAM" db load events < rows > /dev/null
+thin db rows
+
+before=$(wc -c < db/data)
+"$PROGRAM" db repack --dry-run > forecast
+"$PROGRAM" db repack > report
+after=$(wc -c < db/data)
+freed=$(awk 'NR == 1 { print $2 - $4 }' forecast)
+test "$(tail -n 1 forecast)" = "would return $((before - after)) bytes"
+tail -n 1 report | grep -q "^in all: freed $freed pages, .* $((before - after)) bytes, 0 free pages"
+"$PROGRAM" db scan events | cmp - expected
+test "$("$PROGRAM" db check)" = ok
+
+"$PROGRAM" fresh init
+"$PROGRAM" fresh create events
+"$PROGRAM" fresh load events < expected > /dev/null
+test "$after" -le "$(wc -c < fresh/data)"
+
+cp db/data packed
+"$PROGRAM" db repack > /dev/null
+cmp db/data packed
+
+echo 'After any number of kills, a repack ends as the first dry run said.'
+awk 'BEGIN { for (key = 1; key <= 20000; key++) printf "%d\t%0" (1 + key % 300) "d\n", key, key }' > rows
+kept rows > expected
+"$PROGRAM" small init --page-size 512
+"$PROGRAM" small create events
+"$PROGRAM" small load events < rows > /dev/null
+thin small rows
+cp -R small busy
+
+before=$(wc -c < small/data)
+promised=$("$PROGRAM" small repack --dry-run | awk 'END { print $3 }')
+for round in $(seq 30); do
+  "$PROGRAM" small repack --pages $((20 * round)) --pause 1ms > /dev/null &
+  repacker=$!
+  sleep "0.0$((round % 4))$((round % 10))"
+
+  # The repack may have finished already.
+  kill -9 "$repacker" 2> /dev/null || true
+  wait "$repacker" 2> /dev/null || test $? = 137
+
+  test "$(wc -c < small/data)" -le "$before"
+  "$PROGRAM" small scan events | cmp - expected
+  test "$("$PROGRAM" small check)" = ok
+done
+
+"$PROGRAM" small repack > /dev/null
+test "$(wc -c < small/data)" = $((before - promised))
+test "$(ls -A small)" = data
+
+echo 'It ends though rows arrive faster than it packs, and they are all kept.'
+trap 'touch stop; wait' EXIT
+(
+  first=100000
+  while [ ! -e stop ]; do
+    awk -v first=$first 'BEGIN { for (n = 0; n < 3000; n++) printf "%d\t%0100d\n", first + n, n }' > new
+    "$PROGRAM" busy load events < new > /dev/null
+    cat new >> expected
+    first=$((first + 3000))
+  done
+) &
+writer=$!
+timeout 120 "$PROGRAM" busy repack --pages 300 > /dev/null
+touch stop
+wait "$writer"
+"$PROGRAM" busy scan events | cmp - expected
+test "$("$PROGRAM" busy check)" = ok
