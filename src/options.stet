@@ -45,7 +45,7 @@ pub data Repack {
   dry_run: Bool,                        // say what it would return, and change nothing
 }
 
-pub type PositiveSize = Size where it >= 1
+pub type PositiveSize = Int where 1 <= it <= Size.largest(), "must be from 1 to 2^56"
 pub type TableName = Text where is_table_name(it), "can't be empty or have control characters"
 pub type KeyList = List<Int> where it.size > 0
 
