@@ -61,12 +61,48 @@ fn of_table(pager: Pager, name: [u8], root: PageId, max_pages: Int) -> TableFore
 data FullLeaves { count: Int = 1, bytes_in_last: Int = 0 }
 
 fn FullLeaves.add(edit self, bytes: Int, room: Size) {
+  claim (@count, @bytes_in_last) == after_row((old @count, old @bytes_in_last), bytes, room)
+
   if @bytes_in_last + bytes > room {
     @count += 1
     @bytes_in_last = 0
   }
 
   @bytes_in_last += bytes
+}
+
+spec fn after_row(leaves: (Int, Int), bytes: Int, room: Int) -> (Int, Int) {
+  if leaves.1 + bytes > room { (leaves.0 + 1, bytes) } else { (leaves.0, leaves.1 + bytes) }
+}
+
+spec fn after_rows(leaves: (Int, Int), rows: [Size], room: Int) -> (Int, Int) {
+  last = rows.last() else return leaves
+  after_row(after_rows(leaves, rows[..rows.size - 1], room), last, room)
+}
+
+// However rows of these sizes are divided among leaves, filling each in turn takes no more.
+pub proof fn full_leaves_are_fewest(leaves: [List<Size>], room: Int) {
+  require not leaves.is_empty(), every rows in leaves { rows.sum() <= room }
+
+  claim after_rows((1, 0), leaves.flat_map(rows => rows), room).0 <= leaves.size
+
+  earlier = leaves[..leaves.size - 1]
+  if not earlier.is_empty() { full_leaves_are_fewest(earlier, room) }
+  rows_follow(earlier.flat_map(rows => rows), leaves[leaves.size - 1], room)
+}
+
+// A leaf's worth of rows begins at most one more leaf, and none if they're the first.
+proof fn rows_follow(before: [Size], rows: [Size], room: Int) {
+  require rows.sum() <= room
+
+  claim {
+    (count, bytes) = after_rows((1, 0), before, room)
+    (new_count, new_bytes) = after_rows((1, 0), before + rows, room)
+    (new_count == count and new_bytes == bytes + rows.sum())
+      or (new_count == count + 1 and new_bytes <= rows.sum() and not before.is_empty())
+  }
+
+  if not rows.is_empty() { rows_follow(before, rows[..rows.size - 1], room) }
 }
 
 // Returns the pages of a tree that has this many leaves, and as few branches as it can.

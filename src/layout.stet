@@ -40,6 +40,11 @@ pub fn movable_pages_in(page_size: PageSize, page_count: PageCount) -> Int {
 
 // Returns how many pages the shortest file with that many movable pages has.
 pub fn page_count_for(page_size: PageSize, movable_pages: Int) -> Int {
+  claim if movable_pages >= 0 and result <= max_page_count {
+    movable_pages_in(page_size, result) == movable_pages
+      and (result == 1 or is_movable(page_size, result - 1))
+  }
+
   1 + movable_pages.ceil_div(entries_per_map_page(page_size)) + movable_pages
 }
 

@@ -195,6 +195,9 @@ fn pause(store: Path, duration: Duration) {
 }
 
 fn run_repack(store: Path, name: Str?, plan: Repack) {
+  claim before repack.Job.step(_, _, max_pages, _) { max_pages == plan.pages }
+  claim if plan.dry_run { data_file.DataFile.open_to_change never called }
+
   if plan.dry_run { return print_forecast(store, name) }
   var job = reading(store, pager => repack.Job(pager, name))
   var total = report_repack_step(store, edit job, plan.pages)

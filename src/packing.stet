@@ -25,6 +25,8 @@ data Boundary { depth: Size, position: Size, separator: Int }
 
 // Fills the node that has this key from the next on its level.
 pub fn pack_page(edit pager: Pager, root: PageId, level: Size, key: Int) -> Next {
+  claim pager.space().page_count == (old pager).space().page_count
+
   turns = turns_to(edit pager, root, level, key)
   if turns.is_empty() { return :nothing }
   pair = pair_from(edit pager, turns) else return :level_above
@@ -55,8 +57,13 @@ pub fn pack_page(edit pager: Pager, root: PageId, level: Size, key: Int) -> Next
 
 // Returns how many of these rows or children, from the first on, fit in one page.
 fn fitting(sizes: [Size], room: Size) -> Size {
+  claim result <= sizes.size and sizes[..result].sum() <= room
+  claim result == sizes.size or sizes[..result + 1].sum() > room
+
   var used = 0
   for at, size in sizes {
+    invariant used == sizes[..at].sum() and used <= room
+
     used += size
     if used > room { return at }
   }
@@ -120,6 +127,8 @@ fn check_keys(edit pager: Pager, id: PageId, low: Int, high: Int?) {
 // Leaves `count` of the pair's rows or children in the lower node, and the rest in the upper.
 // Returns the key that's now between them.
 fn divide(edit pager: Pager, pair: Pair, count: Size) -> Int {
+  claim pager.space().page_count == (old pager).space().page_count
+
   upper_page = pager.change(pair.upper, (edit page) => replace(edit page, :blank))
   join(edit pager, pair, upper_page)
   node.Split { separator, upper } =
@@ -132,6 +141,8 @@ fn divide(edit pager: Pager, pair: Pair, count: Size) -> Int {
 
 // Moves all of the upper node into the lower, and frees its page.
 fn absorb(edit pager: Pager, root: PageId, pair: Pair) {
+  claim pager.space().page_count == (old pager).space().page_count
+
   join(edit pager, pair, pager.remove(pair.upper))
   turn = pair.turns[pair.turns.size - 1]
   removed_key = change_branch(edit pager, turn.parent, (edit branch) => {

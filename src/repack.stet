@@ -40,6 +40,24 @@ pub fn Job.step(
   max_pages: Size,
   cache_bytes: Size = default_cache_bytes,
 ) -> Report {
+  // The limit and the report are those that the claims of `pack` and `compact` are about.
+  claim before pack(_, _, limit) { limit == max_pages }
+  claim before shrink.compact(_, limit) { limit == max_pages }
+  claim pack.calls.size <= 1 and shrink.compact.calls.size <= 1
+  claim if succeeds { last pack returned freed and result.pages_freed == freed }
+  claim if succeeds {
+    last shrink.compact returned moves and result.shrinking.pages_moved == moves
+  }
+
+  // It only finishes with free pages left if the file is no shorter than after the step before.
+  claim if succeeds and @is_finished and not old @is_finished {
+    @sweeps.is_empty() and any shrink.compact(compacted, _) returned _ {
+      result.shrinking.free_pages == compacted.space().free_count
+        and (compacted.space().free_count == 0
+          or (old @page_count_once_packed is some(count) and compacted.space().page_count >= count))
+    }
+  }
+
   var pages_freed = 0, pages_moved = 0, free_pages: Size = 0, page_count: Size = 0
   bytes_returned = changing(store, cache_bytes, (edit pager) => {
     pages_freed = pack(edit pager, edit @sweeps, max_pages)
@@ -61,6 +79,9 @@ pub fn Job.step(
 
 // Returns how many pages it freed.
 fn pack(edit pager: Pager, edit sweeps: List<Sweep>, max_pages: Size) -> Int {
+  claim packing.pack_page.calls.size <= max_pages
+  claim pager.space().page_count == (old pager).space().page_count
+
   free_before = pager.space().free_count
 
   // Each table takes at least one of the step's pages, so it can't reach more than these.

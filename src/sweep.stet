@@ -62,6 +62,17 @@ fn most_leaves_at_height_of(pager: Pager, top: PageId) -> Int {
 
 // Goes on from a page that has been packed. Returns false if the table is finished.
 pub fn Sweep.advance(edit self, next: Next) -> Bool {
+  // Whatever the table has become, the sweep gets on, and a level has only so many places.
+  claim if result { @is_past(old self) }
+  claim @fences == old @fences and @allowance == old @allowance
+  claim if old @stretch <= @fences.size { @stretch <= @fences.size }
+  claim if result { @packed_in_stretch <= max(@allowance, 0) }
+
+  // It skips nothing until its allowance has run out.
+  claim if next is :key(key) and 0 <= old @packed_in_stretch < @allowance {
+    result and @key == key and @level == old @level
+  }
+
   match next {
     :key(key) => {
       @move_to(key)
@@ -77,9 +88,18 @@ pub fn Sweep.advance(edit self, next: Next) -> Bool {
   true
 }
 
+spec fn Sweep.is_past(self, earlier: Sweep) -> Bool {
+  (@level, @stretch, @packed_in_stretch)
+    > (earlier.level, earlier.stretch, earlier.packed_in_stretch)
+}
+
 fn Sweep.move_to(edit self, key: Int) {
+  claim if @fences.get(old @stretch) is some(end) and key >= end { @packed_in_stretch == 0 }
+
   @key = key
   while @fences.get(@stretch) is some(end) and key >= end {
+    invariant @stretch == old @stretch or @packed_in_stretch == 0
+
     @stretch += 1
     @packed_in_stretch = 0
   }

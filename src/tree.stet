@@ -154,6 +154,8 @@ fn split_child(edit pager: Pager, turn: Turn, is_append: Bool) {
 
 // Joins a node with its neighbor. If they don't fit in one page, they share two evenly.
 pub fn merge_child(edit pager: Pager, turn: Turn) {
+  claim pager.space().page_count == (old pager).space().page_count
+
   position = max(turn.position - 1, 0)
   (lower, separator, upper) = pager.change(turn.parent, (edit page) => {
     :branch(branch) = edit page else panic("a turn is made at a branch")
