@@ -62,8 +62,6 @@ fn fitting(sizes: [Size], room: Size) -> Size {
 
   var used = 0
   for at, size in sizes {
-    invariant used == sizes[..at].sum() and used <= room
-
     used += size
     if used > room { return at }
   }

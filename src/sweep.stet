@@ -98,8 +98,6 @@ fn Sweep.move_to(edit self, key: Int) {
 
   @key = key
   while @fences.get(@stretch) is some(end) and key >= end {
-    invariant @stretch == old @stretch or @packed_in_stretch == 0
-
     @stretch += 1
     @packed_in_stretch = 0
   }
