@@ -2,7 +2,8 @@
 
 A table store that gives disk space back. It keeps tables in B+trees in one file, with a map of the
 one page that points to each page. `shrink` moves a limited number of pages from the end of the file
-into earlier holes, repairs their pointers under a journal, and cuts the file.
+into earlier holes, repairs their pointers under a journal, and cuts the file. `repack` also fills
+the pages that are partly full.
 
 Build it with `stet build`, which writes tmp/main. Put that on your PATH as `ebb`.
 
@@ -42,25 +43,57 @@ any bytes. The exit code is 1 if a command fails, and 2 for a wrong command line
 | `delete TABLE KEY...`, `delete-range TABLE FIRST LAST` | Delete rows. The file stays as large as it was. |
 | `shrink [--pages N]` | Takes one step, which moves at most N pages (1000 by default). |
 | `shrink --all [--pages N] [--pause TIME]` | Takes steps until no free page remains. Other commands run in the pauses (10ms by default). |
+| `repack [TABLE] [--pages N] [--pause TIME]` | Packs TABLE, or every table, into the fewest pages. Each step packs at most N pages, and then shrinks by at most N moves. The defaults are a shrink's. |
+| `repack [TABLE] --dry-run` | Prints what that would return, and changes nothing. |
 | `stats` | Prints the file's size and how many pages are free. |
 | `check` | Reads every page in use, and compares the map with the real pointers. |
 
 Every line of a load has to end in a line feed. If the last doesn't, the input may have been cut
 short, and no row is put. A cut exactly between two lines can't be noticed.
 
-Each command, or step of a shrink, is one transaction. After a kill, the next command of any kind
-recovers. **Never delete STORE/journal, or copy STORE/data without it.**
+Each command, or step of a shrink or a repack, is one transaction. After a kill, the next command of
+any kind recovers. **Never delete STORE/journal, or copy STORE/data without it.**
 
 In one trial with ten million rows (1.1 GB), a load took 5 s. With half of them deleted, a step took
 20 ms, and `shrink --all` returned 550 MB in 3 s.
 
+## Shrink or repack?
+A shrink returns only pages that are wholly free, as after a `drop` or a `delete-range`, and costs
+little more than the pages that it moves. Scattered deletions leave pages partly full, and then it
+returns little. That's when to repack, which reads the whole tree and may rewrite all of it. The dry
+run says whether that's worthwhile. Here, every third row of the 100,000 above has been deleted:
+
+    $ ebb db shrink
+    moved 0 pages, returned 0 bytes, 0 free pages left
+    $ ebb db repack --dry-run
+    events: 517 pages, 345 when packed
+    would return 704512 bytes
+    $ ebb db repack --pages 300
+    freed 100 pages, moved 100 pages, returned 409600 bytes, 0 free pages left
+    freed 72 pages, moved 48 pages, returned 294912 bytes, 0 free pages left
+    in all: freed 172 pages, moved 148 pages, returned 704512 bytes, 0 free pages left
+
+**Full pages split again as rows are put among them,** or as values grow. So a table that gets such
+puts soon takes back much of what it gave. Rows that are added after the last key don't do that.
+
+- A table's pages are those of its tree and its long values. `freed` is how many fewer the tables
+  take, and a step that frees, moves and returns nothing prints no line. The dry run's total
+  includes the pages that are free already, and the pages of the map that would go.
+- A repack never makes the file longer, and needs no disk but one step's journal. If it's stopped,
+  its steps stay made, and running it again finishes the job.
+- Other commands run between its steps, and may even drop the table. It ends though rows keep
+  arriving. Those, and old rows beside them, may be left unpacked.
+
+In one trial, ten million rows (1.1 GB) took 6 s to load. With 30% of them deleted at random, a dry
+run took 1 s, and a repack returned 337 MB in 11 s, with 35 MB of memory.
+
 ## Who waits for whom
-`get`, `scan`, `tables`, `stats` and `check` are reads. Any other command, or step of a shrink, is a
-change. A change has the store alone. Reads run side by side, and need no right to write unless
-there's a killed change to undo.
+`get`, `scan`, `tables`, `stats`, `check` and a dry run are reads. Any other command, or step of a
+shrink or a repack, is a change. A change has the store alone. Reads run side by side, and need no
+right to write unless there's a killed change to undo.
 
 - **Commands go in the order that they came.** A change waits for the reads and changes before it,
-  and a read waits for the changes before it. So reads get in between the steps of a shrink.
+  and a read waits for the changes before it. So reads get in between one step and the next.
 - **While a read is stalled, others may pass a waiting change.** A scan stalls if its output isn't
   taken, as under a pager or when it feeds `get`s that are waiting. Once it has been stalled and the
   change has waited for a second, reads go ahead for as long as that scan lasts. The change then
@@ -101,6 +134,20 @@ is only tested.
 - A cut counts the bytes that the file really lost. That this count reaches the report, and that
   the report is printed rightly, are only tested.
 
+**Repacking**
+- A step packs no more pages than its limit, and moves pages as a step of a shrink does, with the
+  same limit. Packing adds nothing to the count of pages that the file is cut to. That the file
+  is never longer on the way, and that `freed` is true, are only tested.
+- The rows or children that are picked to fill a page fit in it, and one more wouldn't. Filling each
+  leaf in turn, as the dry run counts them, takes no more leaves than any other way to divide the
+  rows. That a repack ends in those leaves, with the fewest branches, is only tested.
+- Given how many pages of data would be left, the dry run finds the shortest file that has them. It
+  never opens the store as a change. That its answer is what a repack gives is only tested.
+- A repack's place in a table moves on with every page, whatever the table has become, and skips no
+  keys until a range has used up its allowance. It only finishes with free pages left if the file is
+  no shorter than after the step before. That the allowance is enough, and that a repack ends, are
+  only tested.
+
 **The journal**
 - No byte of a committed page is overwritten until that page has been read from the file, added to
   the journal and synced there. Only a page that was free at the last commit is spared, and no page
@@ -133,6 +180,8 @@ is only tested.
 - Before a move, the owner that the map names has to be in use and to hold the pointer, and its part
   of the map has to match its fingerprint.
 - Before a change relies on a page, the map has to name it as the owner of all that it points to.
+- Before two pages are packed together, their keys have to be on the right sides of the key between
+  them, and below the next page's range.
 - A page that the map says is free can't be changed or freed again, and a changed page can't point
   to it.
 
@@ -140,7 +189,10 @@ is only tested.
 - Rows read the same, the map is exact and the report is true after every step, on generated
   commands that are compared with a plain Map.
 - A change is made in full or not at all, with a kill, a power cut or a disk error at each file
-  operation, and again during recovery. A script also kills the real program as it shrinks.
+  operation, and again during recovery. A script also kills the real program as it shrinks and
+  as it repacks.
+- A repack leaves generated trees of any shape in the fewest pages, whatever its limit, and a second
+  changes no byte. A step reads only a few pages where there's nothing to pack.
 - After the map loses a write, each change is refused or else keeps every row.
 - After a table's page loses a write, changes to that table don't harm another's rows. Reads of the
   damaged table may still be wrong: see NOTES.md.
@@ -159,5 +211,7 @@ From the bottom up, in src/:
   hands out free pages.
 - `pager` caches, adds and moves pages, and tells the map who points to each.
 - `values`, `node`, `tree` and `tables` store the rows.
-- `shrink` takes a step. `audit` is the `check` command, which the pager also runs when in doubt.
+- `shrink` takes a step. So does `repack`, in which `packing` fills one page and `sweep` says which
+  is next. `forecast` is the dry run.
+- `audit` is the `check` command, which the pager also runs when in doubt.
 - `options`, `row_text` and `main` are the command line.
