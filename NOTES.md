@@ -1,10 +1,10 @@
 # Notes
 
 ## Open questions
-- A step of a repack shouldn't depend on the table's size. Its packing doesn't, but its moves are
-  those of a shrink, which read the map to find holes and to check its fingerprints. At worst that's
-  all of the map: a thousandth of the file with the usual pages, and a thirtieth with the smallest.
-  Avoiding it would take a new format, or doing without the check. Is that cost acceptable?
+- `--fill` asks that no leaf have more than its share. For a table whose leaves are fuller than
+  that, this can take more pages than the file has, and rule 10 forbids a longer file. The rule
+  wins: such a table's fuller leaves aren't spread out, and the repack still succeeds. So `--fill`
+  does nothing for a newly loaded store. Should it be allowed to make the file longer?
 
 ## Rules that must always hold
 1. Every row reads the same after any step of a shrink or a repack.
@@ -23,9 +23,9 @@
    hang that would have finished without it.
 10. A repack never makes the file longer, even for a moment, and needs no disk but one step's
     journal.
-11. If nothing else changes the store, a repack leaves each of its tables in the fewest pages that
-    can hold its rows, and no page free. That's exactly the pages and bytes that its dry run said,
-    and a second repack changes no byte.
+11. If nothing else changes the store, a repack leaves no page free, and at a fill of 100 each of
+    its tables is in the fewest pages that can hold its rows. At any fill, it gives exactly the pages
+    and bytes that a dry run with that fill said, and a second repack with it changes no byte.
 12. Changes that keep coming never keep a repack going for good.
 
 ## Other rules
@@ -42,6 +42,18 @@
   have had. So old rows that are close after a flood of new ones may stay as they were.
 - Once its tables are packed, a repack ends when no page is free, or when other commands have kept
   the file from getting any shorter since its last step. It then succeeds with free pages left.
+- Below a fill of 100, a repack first reads its tables' leaves, in steps that change nothing. It
+  then packs them, and lastly spreads out the leaves that are over the share. Until that's done, its
+  steps don't cut off the pages that spreading will need. Reading or spreading a leaf counts toward
+  a step's limit as packing one does.
+- A table is spread in full or not at all. The tables get the file's spare pages in the order of
+  their names, and those include the pages that this repack frees. To split leaves in a tree of
+  three levels or more can take a few pages beyond those that it ends in, at most one for each level.
+- In a table that isn't spread, each leaf is still filled up to the share from those after it. One
+  that's over the share only loses the rows that the leaf before it takes.
+- If other commands use or cut off the pages that were kept for spreading, the rest of that table
+  isn't spread, and the repack still succeeds.
+- `freed` is negative if spreading took more pages than packing gave.
 - A repack saves no place. Run again, it reads through what's packed already.
 - The bytes returned are how much shorter the file became, so they include pages of the map that are
   no longer needed.
@@ -50,7 +62,9 @@
 - A command that fails on a disk error just as it commits may have made its change, in full.
 - A step needs room for its journal, which is a few pages for each that it packs or moves. On a
   full disk it fails and changes nothing, and a smaller `--pages` needs less.
-- With very small pages each step reads the whole map, so a large store needs a larger `--pages`.
+- A step of a shrink or a repack may read the whole map, to find holes and check its fingerprints.
+  That's a thousandth of the file with the usual pages, and a thirtieth with the smallest. With very
+  small pages each step does, so a large store needs a larger `--pages`.
 - If the map and the header disagree about which pages are free, a shrink or a put that would rely
   on that part of the map fails, and changes nothing. Reads still work.
 - A change also fails if it needs a page whose pointers the map doesn't confirm. So a table that's
