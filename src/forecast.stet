@@ -1,7 +1,8 @@
 // Works out what a repack would do, by reading each of its pages once and keeping none.
-import ./layout { PageId, PageSize, header_page }
+import ./layout { FillPercent, PageId, PageSize, header_page }
+import ./node
 import ./page { damaged }
-import ./page_format { max_children, row_bytes }
+import ./page_format { max_children }
 import ./pager { Pager }
 import ./tables
 import ./tree
@@ -13,12 +14,13 @@ pub data Forecast { tables: List<TableForecast>, bytes_returned: Int }
 pub data TableForecast { name: List<u8>, pages: Int, pages_when_packed: Int }
 
 // Covers every table, or just the one that's named.
-pub fn of(pager: Pager, only: Str?) -> Forecast {
+pub fn of(pager: Pager, only: Str?, fill: FillPercent) -> Forecast {
+  share = layout.leaf_share(pager.page_size, fill)
   space = pager.space()
   in_use = layout.movable_pages_in(pager.page_size, space.page_count) - space.free_count
   var forecasts = List<TableForecast>(), uncounted = in_use
   for (name, root) in tables.roots(pager, only) {
-    forecast = of_table(pager, name, root, uncounted)
+    forecast = of_table(pager, name, root, share, uncounted)
     uncounted -= forecast.pages
     forecasts.push(forecast)
   }
@@ -29,16 +31,16 @@ pub fn of(pager: Pager, only: Str?) -> Forecast {
 }
 
 // Only a damaged table has more than `max_pages`, and counting those might never end.
-fn of_table(pager: Pager, name: [u8], root: PageId, max_pages: Int) -> TableForecast {
-  room = layout.capacity(pager.page_size)
-  var node_pages = 0, value_pages = 0, leaves = FullLeaves {}
+fn of_table(pager: Pager, name: [u8], root: PageId, share: Size, max_pages: Int) -> TableForecast {
+  var node_pages = 0, value_pages = 0, survey = Survey { share }
   var pending: List<(PageId, Int)> = [(root, 1)]
   while pending.pop() is some((id, depth)) {
     if depth > tree.max_height { fail damaged(id, tree.too_deep) }
-    match pager.fetch(id) {
-      :leaf(rows) => for row in rows {
-        leaves.add(row_bytes(row), room)
-        value_pages += values.page_count(pager, row.value)
+    page = pager.fetch(id)
+    match page {
+      :leaf(rows) => {
+        survey.add_leaf(node.sizes(page))
+        for row in rows { value_pages += values.page_count(pager, row.value) }
       }
       :branch(branch) => for child in reverse branch.children { pending.push((child, depth + 1)) }
       else => fail damaged(id, tree.not_node)
@@ -53,8 +55,26 @@ fn of_table(pager: Pager, name: [u8], root: PageId, max_pages: Int) -> TableFore
   TableForecast {
     name,
     pages: node_pages + value_pages,
-    pages_when_packed: tree_pages(leaves.count, pager.page_size) + value_pages,
+    pages_when_packed: tree_pages(survey.packed.count, pager.page_size) + value_pages,
   }
+}
+
+// What a repack would make of a table's leaves, which are added in order.
+type Survey { share: Size, packed: FullLeaves = FullLeaves {}, leaves: Int = 0 }
+
+fn Survey.add_leaf(edit self, sizes: [Size]) {
+  // A packed leaf that begins among these rows keeps the rest of them, even past its share.
+  var keeps_rest = @leaves == 0
+  for size in sizes {
+    if not keeps_rest and @packed.bytes_in_last + size > @share {
+      @packed = FullLeaves { count: @packed.count + 1 }
+      keeps_rest = true
+    }
+
+    @packed.bytes_in_last += size
+  }
+
+  @leaves += 1
 }
 
 // The leaves that rows take if each is filled before the next is begun.

@@ -17,11 +17,21 @@ pub type PageCount = Int where 0 <= it <= max_page_count
 pub type PageSize = Int
   where 128 <= it <= 65_536 and it.is_power_of_two(), "must be a power of two from 128 to 65536"
 
+// How much of its room a repack gives each leaf. A row takes at most half, so one always fits.
+pub type FillPercent = Int where 50 <= it <= 100, "must be from 50 to 100"
+
 // The place of one page's entry in the pointer map.
 pub data MapSlot { page: PageId, index: Size }
 
 // Returns how many bytes a page has for its contents.
 pub fn capacity(page_size: PageSize) -> Size { page_size - prefix_bytes - checksum_bytes }
+
+// Returns how many bytes of rows a repack puts in a leaf.
+pub fn leaf_share(page_size: PageSize, fill: FillPercent) -> Size {
+  claim 100 * result <= (page_size - 8) * fill < 100 * (result + 1)
+
+  capacity(page_size) * fill / 100
+}
 
 pub fn entries_per_map_page(page_size: PageSize) -> Size { capacity(page_size) / 4 }
 
@@ -64,6 +74,14 @@ pub proof fn no_two_pages_share_an_entry(page_size: PageSize, a: PageId, b: Page
   require is_movable(page_size, a), is_movable(page_size, b), a != b
 
   claim map_slot(page_size, a) != map_slot(page_size, b)
+}
+
+test leaf_share {
+  128, 50   => 60
+  128, 66   => 79
+  128, 67   => 80
+  4096, 90  => 3679
+  4096, 100 => 4088
 }
 
 test map_slot {

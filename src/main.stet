@@ -11,6 +11,7 @@ import ./audit
 import ./data_file { OpenError }
 import ./forecast
 import ./journal
+import ./layout { FillPercent }
 import ./options { Command, Options, Repack, Scan, Shrink }
 import ./page { Damaged }
 import ./pager { changing, reading }
@@ -198,8 +199,8 @@ fn run_repack(store: Path, name: Str?, plan: Repack) {
   claim before repack.Job.step(_, _, max_pages, _) { max_pages == plan.pages }
   claim if plan.dry_run { data_file.DataFile.open_to_change never called }
 
-  if plan.dry_run { return print_forecast(store, name) }
-  var job = reading(store, pager => repack.Job(pager, name))
+  if plan.dry_run { return print_forecast(store, name, plan.fill) }
+  var job = reading(store, pager => repack.Job(pager, name, plan.fill))
   var total = report_repack_step(store, edit job, plan.pages)
   while not job.is_finished {
     pause(store, plan.pause)
@@ -219,8 +220,8 @@ fn repack_summary(report: repack.Report) -> Text {
   "freed {counted(report.pages_freed, "page")}, {summary(report.shrinking)}"
 }
 
-fn print_forecast(store: Path, name: Str?) {
-  expected = reading(store, pager => forecast.of(pager, name))
+fn print_forecast(store: Path, name: Str?, fill: FillPercent) {
+  expected = reading(store, pager => forecast.of(pager, name, fill))
   for table in expected.tables {
     sizes = "{counted(table.pages, "page")}, {table.pages_when_packed} when packed"
     print_line(concat([as_given(table.name), ": ", sizes]))

@@ -462,6 +462,57 @@ test "a repack with nothing to do prints only its total, and changes no byte" wi
   })
 }
 
+// Runs a scene with a table named events, which has four full leaves of six rows.
+fn with_full_leaves(scene: fn()) {
+  scenarios.run(main, autostart: false, () => {
+    expect ebb("init --page-size 128") == "" and ebb("create events") == ""
+    rows = List.filled_by(24, at => "{at + 1}\tevent {(at + 1).zero_pad(4)}\n").join("")
+    expect ebb("load events", rows) == "loaded 24 rows\n"
+    scene()
+  })
+}
+
+test "a repack fills each leaf to its share, and doesn't save the fill" with scenarios {
+  with_full_leaves(() => {
+    expect ebb("delete events 2 4 6 8 10 12 14 16 18 20 22 24") == "deleted 12 rows\n"
+    expect ebb("repack --fill 66 --dry-run")
+      == "events: 5 pages, 5 when packed\nwould return 0 bytes\n"
+    expect ebb("repack events --fill 67").lines() == [
+      "freed 1 page, moved 0 pages, returned 128 bytes, 0 free pages left",
+      "in all: freed 1 page, moved 0 pages, returned 128 bytes, 0 free pages left",
+    ]
+
+    expect ebb(each("repack --dry-run", "repack --dry-run --fill 100"))
+      == "events: 4 pages, 3 when packed\nwould return 128 bytes\n"
+
+    // Each leaf has room for two more rows.
+    size = data_bytes().size
+    for key in [2, 4, 10, 12, 18, 20] { _ = ebb("put events {key} 'event {key.zero_pad(4)}'") }
+    expect data_bytes().size == size and ebb("check") == "ok\n"
+  })
+}
+
+test "a fill that isn't a whole number from 50 to 100 is refused" with scenarios {
+  with_holes(() => {
+    before = data_bytes()
+    command = each("db repack", "db repack --dry-run")
+    for fill in ["49", "101", "0", "-70", "70.5", "70%", "most", "''", "", "9".repeat(20)] {
+      outcome = run_command("{command} --fill {fill}")
+      expect (outcome.exit_code, outcome.stdout) == (2, "") and outcome.stderr.contains("fill")
+      expect data_bytes() == before
+    }
+  })
+}
+
+test "a fill doesn't make the file longer, though its leaves are over their share" with scenarios {
+  with_full_leaves(() => {
+    before = data_bytes()
+    expect ebb("repack --fill 50 --dry-run")
+      == "events: 5 pages, 5 when packed\nwould return 0 bytes\n"
+    expect ebb("repack --fill 50") == nothing_repacked and data_bytes() == before
+  })
+}
+
 test "a dry run counts long values and not names, and all that the file would lose" with scenarios {
   with_store(() => {
     long_name = "a".repeat(200)

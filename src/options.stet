@@ -1,6 +1,6 @@
 // The command line. The comments on its fields and cases are the program's help.
 import cli
-import ./layout { PageSize }
+import ./layout { FillPercent, PageSize }
 
 // Keeps tables in the folder STORE, and gives disk space back after a deletion.
 pub data Options { store: cli.File, command: Command }
@@ -42,6 +42,7 @@ pub data Shrink {
 pub data Repack {
   pages: PositiveSize = default_pages,  // the most pages to pack in a step, and the most to move
   pause: Duration = default_pause,      // how long other commands get between steps
+  fill: FillPercent = 100,              // how full to make each leaf
   dry_run: Bool,                        // say what it would return, and change nothing
 }
 
@@ -54,3 +55,4 @@ fn is_table_name(name: Str) -> Bool {
 }
 
 pub Options is cli.Cli { store as "STORE", command as "COMMAND" }
+pub Repack is cli.Cli { fill as "--fill PERCENT" }

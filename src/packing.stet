@@ -2,7 +2,7 @@
 //
 // Going along a level, each node takes what fits from the one after it. That leaves the level in
 // the fewest pages, and only changes the levels above. So the leaves, which are level 0, go first.
-import ./layout { PageId, capacity }
+import ./layout { PageId }
 import ./node
 import ./page { Branch, Page, damaged }
 import ./page_format { max_children }
@@ -23,8 +23,9 @@ data Pair {
 // Where a node's range ends. `separator` is the key that follows the turn at `depth`.
 data Boundary { depth: Size, position: Size, separator: Int }
 
-// Fills the node that has this key from the next on its level.
-pub fn pack_page(edit pager: Pager, root: PageId, level: Size, key: Int) -> Next {
+// Fills the node that has this key from the next on its level. A leaf is filled up to `share`
+// bytes, and keeps its rows if it has more.
+pub fn pack_page(edit pager: Pager, root: PageId, level: Size, key: Int, share: Size) -> Next {
   claim pager.space().page_count == (old pager).space().page_count
 
   turns = turns_to(edit pager, root, level, key)
@@ -32,8 +33,8 @@ pub fn pack_page(edit pager: Pager, root: PageId, level: Size, key: Int) -> Next
   pair = pair_from(edit pager, turns) else return :level_above
   lower_sizes = pager.look(pair.lower, node.sizes)
   sizes = lower_sizes + pager.look(pair.upper, node.sizes)
-  room = if level == 0 { capacity(pager.page_size) } else { max_children(pager.page_size) }
-  var count = fitting(sizes, room)
+  room = if level == 0 { share } else { max_children(pager.page_size) }
+  var count = max(fitting(sizes, room), lower_sizes.size)
   if count == sizes.size {
     absorb(edit pager, root, pair)
     return :key(pair.boundary.separator)

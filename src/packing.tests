@@ -16,7 +16,7 @@ fn pack_table<E>(edit pager: Pager, after_each: fn(edit Pager) fails E) {
   root = tables.root_to_change(edit pager, "t")
   var level: Size = 0, key = Int.min_value()
   loop {
-    match pack_page(edit pager, root, level, key) {
+    match pack_page(edit pager, root, level, key, 120) {
       :key(next) => key = next
       :level_above => {
         level += 1

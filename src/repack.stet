@@ -1,4 +1,5 @@
 // Packs tables in steps, and gives back the pages that this frees.
+import ./layout { FillPercent }
 import ./packing
 import ./pager { Pager, changing, default_cache_bytes }
 import ./shrink
@@ -21,14 +22,16 @@ pub fn Report.is_empty(self) -> Bool {
 // What a repack has left to do. None of it is saved, and it names no page, so other commands may
 // change anything between two steps.
 pub type Job {
+  share: Size,                           // How many bytes of rows a leaf gets.
   sweeps: List<Sweep>,                   // The next is last.
   page_count_once_packed: Size? = none,  // After the last step, if that left nothing to pack.
   pub readonly is_finished: Bool = false,
 }
 
 // Begins a repack of every table, or of just the one that's named.
-pub fn Job.new(pager: Pager, only: Str?) -> Job {
+pub fn Job.new(pager: Pager, only: Str?, fill: FillPercent) -> Job {
   Job {
+    share: layout.leaf_share(pager.page_size, fill),
     sweeps: tables.roots(pager, only).reversed().map(((name, root)) => Sweep(pager, name, root)),
   }
 }
@@ -41,7 +44,7 @@ pub fn Job.step(
   cache_bytes: Size = default_cache_bytes,
 ) -> Report {
   // The limit and the report are those that the claims of `pack` and `compact` are about.
-  claim before pack(_, _, limit) { limit == max_pages }
+  claim before pack(_, _, _, limit) { limit == max_pages }
   claim before shrink.compact(_, limit) { limit == max_pages }
   claim pack.calls.size <= 1 and shrink.compact.calls.size <= 1
   claim if succeeds { last pack returned freed and result.pages_freed == freed }
@@ -60,7 +63,7 @@ pub fn Job.step(
 
   var pages_freed = 0, pages_moved = 0, free_pages: Size = 0, page_count: Size = 0
   bytes_returned = changing(store, cache_bytes, (edit pager) => {
-    pages_freed = pack(edit pager, edit @sweeps, max_pages)
+    pages_freed = pack(edit pager, edit @sweeps, @share, max_pages)
     pages_moved = shrink.compact(edit pager, max_pages)
     free_pages = pager.space().free_count
     page_count = pager.space().page_count
@@ -78,7 +81,7 @@ pub fn Job.step(
 }
 
 // Returns how many pages it freed.
-fn pack(edit pager: Pager, edit sweeps: List<Sweep>, max_pages: Size) -> Int {
+fn pack(edit pager: Pager, edit sweeps: List<Sweep>, share: Size, max_pages: Size) -> Int {
   claim packing.pack_page.calls.size <= max_pages
   claim pager.space().page_count == (old pager).space().page_count
 
@@ -90,7 +93,7 @@ fn pack(edit pager: Pager, edit sweeps: List<Sweep>, max_pages: Size) -> Int {
   for _ in 0..max_pages {
     edit sweep = sweeps.last() else break
     next: packing.Next = if roots.get(sweep.table) is some(root) {
-      packing.pack_page(edit pager, root, sweep.level, sweep.key)
+      packing.pack_page(edit pager, root, sweep.level, sweep.key, share)
     } else {
       :nothing  // The table has been dropped.
     }

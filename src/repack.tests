@@ -46,10 +46,12 @@ fn contents() -> Contents {
   })
 }
 
-fn begin(only: Str? = none) -> Job { reading("db", pager => Job(pager, only)) }
+fn begin(only: Str? = none, fill: FillPercent = 100) -> Job {
+  reading("db", pager => Job(pager, only, fill))
+}
 
-fn run_to_end(only: Str?, max_pages: Size) {
-  var job = begin(only)
+fn run_to_end(only: Str?, max_pages: Size, fill: FillPercent = 100) {
+  var job = begin(only, fill)
   while not job.is_finished { _ = job.step("db", max_pages) }
 }
 
@@ -91,8 +93,9 @@ test "a repack gives exactly the pages and bytes that were forecast" (seed: u64)
   create_ragged_store(150, edit rng)
   only: Text? = if rng.below(2) == 0 { rng.choice(table_names) } else { none }
   (before, size_before) = (contents(), file_size())
-  expected = reading("db", pager => forecast.of(pager, only))
-  run_to_end(only, 1 + rng.below(100))
+  fill = each(100, 50 + rng.below(50))
+  expected = reading("db", pager => forecast.of(pager, only, fill))
+  run_to_end(only, 1 + rng.below(100), fill)
   after = contents()
 
   var found = List<forecast.TableForecast>()
@@ -106,6 +109,10 @@ test "a repack gives exactly the pages and bytes that were forecast" (seed: u64)
   }
 
   expect expected == forecast.Forecast { tables: found, bytes_returned: size_before - file_size() }
+
+  packed = io.read("db/data")
+  run_to_end(only, 1 + rng.below(100), fill)
+  expect io.read("db/data") == packed
 }
 
 // Each leaf could hold three rows.
@@ -277,8 +284,9 @@ test "a page that's wrong, with a good checksum, causes no panic and no endless 
   }
 
   // Each of these may fail, as long as it ends.
+  fill = each(100, 50 + rng.below(50))
   for name in table_names {
-    _ = reading("db", pager => forecast.of(pager, name)) catch _ {}
-    run_to_end(name, 1 + rng.below(30)) catch _ {}
+    _ = reading("db", pager => forecast.of(pager, name, fill)) catch _ {}
+    run_to_end(name, 1 + rng.below(30), fill) catch _ {}
   }
 }

@@ -16,7 +16,7 @@ test "left to itself, a sweep needs at most half of its allowance, and skips not
     var sweep = Sweep(pager, "t".bytes, root)
     expect sweep.fences.size < max_stretches
     loop {
-      next = packing.pack_page(edit pager, root, sweep.level, sweep.key)
+      next = packing.pack_page(edit pager, root, sweep.level, sweep.key, 120)
       if not sweep.advance(next) { break }
       expect 2 * sweep.packed_in_stretch <= sweep.allowance
       if next is :key(key) { expect sweep.key == key }
