@@ -8,6 +8,9 @@ pub type Fill = under_half | enough | overfull
 // The upper part of a node that was split, and the lowest key that belongs in it.
 pub data Split { separator: Int, upper: Page }
 
+// Where a leaf is split. A branch is always split in the middle.
+pub type Cut = middle | before_last_row | after_rows(Size)
+
 // Returns none if the page isn't a node.
 pub fn fill(page: Page, page_size: PageSize) -> Fill? {
   (used, room) = match page {
@@ -41,13 +44,16 @@ pub fn put_row(edit rows: List<Row>, take row: Row) -> Row? {
   none
 }
 
-// Moves the upper part out of an overfull node. After an append, a leaf gives up only its new row,
-// so that a table that's loaded in order has full leaves.
-pub fn split(edit page: Page, is_append: Bool) -> Split {
+// Moves the upper part out of a node.
+pub fn split(edit page: Page, cut: Cut) -> Split {
   claim is_split_into(old page, page, result.separator, result.upper)
 
   at = match page {
-    :leaf(rows) => if is_append { rows.size - 1 } else { middle(rows) }
+    :leaf(rows) => match cut {
+      :middle => middle(rows)
+      :before_last_row => rows.size - 1
+      :after_rows(count) => count
+    }
     :branch(branch) => branch.children.size / 2
     else => panic("only a node can be overfull")
   }

@@ -1,8 +1,8 @@
-// Packs a tree in place, a page at a time. The tree is sound after each, and never needs more room.
+// Packs a tree in place, a page at a time. The tree is sound after each, and the file is no longer.
 //
 // Going along a level, each node takes what fits from the one after it. That leaves the level in
 // the fewest pages, and only changes the levels above. So the leaves, which are level 0, go first.
-import ./layout { PageId }
+import ./layout { PageId, capacity }
 import ./node
 import ./page { Branch, Page, damaged }
 import ./page_format { max_children }
@@ -54,6 +54,25 @@ pub fn pack_page(edit pager: Pager, root: PageId, level: Size, key: Int, share: 
   }
 
   :key(separator)
+}
+
+// Leaves just the rows that fit in `share` bytes in the leaf that has this key. Any others go to
+// the next leaf, or else to a new one. Returns none, and changes nothing, if too few pages are
+// free.
+pub fn spread_leaf(edit pager: Pager, root: PageId, key: Int, share: Size) -> Next? {
+  claim pager.space().page_count == (old pager).space().page_count
+
+  route = tree.route_to(edit pager, root, key)
+  sizes = pager.look(route.leaf, node.sizes)
+  count = fitting(sizes, share)
+  if count == sizes.size { return pack_page(edit pager, root, 0, key, share) }
+  if pair_from(edit pager, route.turns) is some(pair) {
+    room = capacity(pager.page_size) - pager.look(pair.upper, node.sizes).sum()
+    if sizes[count..].sum() <= room { return :key(divide(edit pager, pair, count)) }
+  }
+
+  separator = keys_of(edit pager, route.leaf)[count]
+  if tree.split_leaf(edit pager, root, route, count) { :key(separator) } else { none }
 }
 
 // Returns how many of these rows or children, from the first on, fit in one page.
@@ -112,15 +131,18 @@ fn pair_from(edit pager: Pager, lower_turns: [Turn]) -> Pair? {
 
 // Fails unless the page is a node whose keys are from `low` up to, but not including, `high`.
 fn check_keys(edit pager: Pager, id: PageId, low: Int, high: Int?) {
-  keys = pager.look(id, page => match page {
+  keys = keys_of(edit pager, id)
+  if keys.first_where(key => key < low or (high is some(end) and key >= end)) is some(key) {
+    fail damaged(id, "has the key {key} out of order")
+  }
+}
+
+fn keys_of(edit pager: Pager, id: PageId) -> List<Int> {
+  pager.look(id, page => match page {
     :leaf(rows) => rows.map(row => row.key)
     :branch(branch) => copy branch.keys
     else => fail damaged(id, tree.not_node)
   })
-
-  if keys.first_where(key => key < low or (high is some(end) and key >= end)) is some(key) {
-    fail damaged(id, "has the key {key} out of order")
-  }
 }
 
 // Leaves `count` of the pair's rows or children in the lower node, and the rest in the upper.

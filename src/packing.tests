@@ -7,6 +7,7 @@ import ./page { Damaged, Row }
 import ./page_format
 import ./pager { changing, reading }
 import ./shapes { Rows, add_ragged_table, fewest_pages, pages_from, rows_of }
+import ./shrink
 import ./tables
 
 with Fs, Disk, FileInfo, FileControl = FakeDisk.new()
@@ -90,4 +91,55 @@ test "a leaf with a key that's outside its range isn't packed" {
   before = io.read("db/data")
   expect pack() fails Damaged { page: id, problem: "has the key {key} out of order" }
   expect io.read("db/data") == before
+}
+
+// Spreads the table t, and returns false if it runs out of free pages.
+fn spread(share: Size) -> Bool {
+  var next: Next? = :key(Int.min_value())
+  changing("db", cache_bytes: 0, (edit pager) => {
+    root = tables.root_to_change(edit pager, "t")
+    while next is some(:key(key)) {
+      next = spread_leaf(edit pager, root, key, share)
+      pager.make_room()
+    }
+  })
+
+  next is not none
+}
+
+fn add_free_pages(count: Size) {
+  changing("db", (edit pager) => {
+    for id in List.filled_by(count, _ => pager.add(:blank)) { _ = pager.remove(id) }
+  })
+}
+
+fn saved_rows_per_leaf() -> List<Int> {
+  reading("db", pager => shapes.rows_per_leaf(pager, tables.root_of(pager, "t")))
+}
+
+test "spreading gives each leaf as many rows as fit in its share" (seed: u64) {
+  data_file.create("db", 128)
+  var rng = random.new(seed)
+  changing("db", (edit pager) => add_ragged_table(edit pager, "t", rng.below(60), edit rng))
+  add_free_pages(200)
+  pack()
+  (rows, size, fill) = (saved_rows(), io.read("db/data").size, 50 + rng.below(51))
+  expect spread(120 * fill / 100) and io.read("db/data").size == size
+  reading("db", audit.verify)
+  expect saved_rows() == rows and saved_rows_per_leaf() == shapes.rows_per_leaf_at(fill, rows)
+}
+
+test "a leaf is split only if there are free pages for it and the full branches above it" {
+  (leaves, needed) = each((1, 2), (9, 1), (10, 3), (20, 2), (100, 4))
+  has_enough = each(false, true)
+  create_with_full_leaves(leaves)
+  pack()
+  _ = shrink.step("db", 1000)
+  add_free_pages(if has_enough { needed } else { needed - 1 })
+
+  before = io.read("db/data")
+  expect spread(60) == (has_enough and leaves == 1)
+  reading("db", audit.verify)
+  expect saved_rows_per_leaf().size == leaves + Int(has_enough)
+  expect io.read("db/data").size == before.size and (has_enough or io.read("db/data") == before)
 }

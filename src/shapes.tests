@@ -86,7 +86,37 @@ pub fn fewest_pages(rows: Rows) -> Int {
     fewest_leaves.push(best)
   }
 
-  var nodes = max(fewest_leaves[rows.size], 1), pages = nodes
+  pages_with(max(fewest_leaves[rows.size], 1), rows)
+}
+
+// Returns how many rows each leaf should have: in order, as many as fit in its share.
+pub fn rows_per_leaf_at(fill: Int, rows: Rows) -> List<Int> {
+  var counts = List<Int>(), start = 0
+  for end in 1..=rows.size {
+    if 100 * rows[start..end].sum(row => bytes_in_leaf(row.1.size)) > 120 * fill {
+      counts.push(end - 1 - start)
+      start = end - 1
+    }
+  }
+
+  counts + [rows.size - start]
+}
+
+// Returns how many rows each leaf has.
+pub fn rows_per_leaf(pager: Pager, id: PageId) -> List<Int> {
+  var counts = List<Int>()
+  match pager.fetch(id) {
+    :leaf(rows) => counts.push(rows.size)
+    :branch(branch) => for child in branch.children { counts.append(rows_per_leaf(pager, child)) }
+    else => panic("it's a node")
+  }
+
+  counts
+}
+
+// Returns the pages of a table that has its rows in this many leaves, below full branches.
+pub fn pages_with(leaves: Int, rows: Rows) -> Int {
+  var nodes = leaves, pages = nodes
   while nodes > 1 {
     nodes = nodes.ceil_div(10)
     pages += nodes

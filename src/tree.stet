@@ -2,6 +2,7 @@
 import ./layout { PageId }
 import ./node
 import ./page { Branch, Page, Row, damaged }
+import ./page_format { max_children }
 import ./pager { Pager }
 import ./values
 
@@ -122,16 +123,19 @@ pub fn route_to(edit pager: Pager, root: PageId, key: Int) -> Route {
 
 // Mends the nodes along a route, from the leaf that has changed up to the root.
 fn rebalance(edit pager: Pager, root: PageId, route: Route, is_append: Bool) {
+  // After an append, a leaf gives up only its new row, so that a table that's loaded in order has
+  // full leaves.
+  cut: node.Cut = if is_append { :before_last_row } else { :middle }
   for turn in reverse route.turns {
     match fill(edit pager, turn.child) {
-      :overfull => split_child(edit pager, turn, is_append)
+      :overfull => split_child(edit pager, turn, cut)
       :under_half if not is_append => merge_child(edit pager, turn)
       :under_half | :enough => return
     }
   }
 
   match fill(edit pager, root) {
-    :overfull => add_level(edit pager, root, is_append)
+    :overfull => add_level(edit pager, root, cut)
     :under_half => drop_spare_level(edit pager, root)
     :enough => {}
   }
@@ -142,8 +146,31 @@ fn fill(edit pager: Pager, id: PageId) -> node.Fill {
   pager.look(id, page => node.fill(page, page_size)) else fail damaged(id, not_node)
 }
 
-fn split_child(edit pager: Pager, turn: Turn, is_append: Bool) {
-  split = pager.change(turn.child, (edit page) => node.split(edit page, is_append))
+// Moves all but the first `count` of a leaf's rows to a new leaf. Returns false, and changes
+// nothing, if too few pages are free for that.
+pub fn split_leaf(edit pager: Pager, root: PageId, route: Route, count: Size) -> Bool {
+  claim pager.space().page_count == (old pager).space().page_count
+
+  room = max_children(pager.page_size)
+  var splits: Size = 1
+  for turn in reverse route.turns {
+    if pager.look(turn.parent, node.sizes).size < room { break }
+    splits += 1
+  }
+
+  // Each split takes a page, and the root's takes two.
+  is_root_split = splits > route.turns.size
+  if pager.space().free_count < splits + Int(is_root_split) { return false }
+  for turn in reverse route.turns.last_items(splits) {
+    split_child(edit pager, turn, :after_rows(count))
+  }
+
+  if is_root_split { add_level(edit pager, root, :after_rows(count)) }
+  true
+}
+
+fn split_child(edit pager: Pager, turn: Turn, cut: node.Cut) {
+  split = pager.change(turn.child, (edit page) => node.split(edit page, cut))
   upper = pager.add(take split.upper)
   pager.change(turn.parent, (edit page) => {
     :branch(branch) = edit page else panic("a turn is made at a branch")
@@ -169,14 +196,14 @@ pub fn merge_child(edit pager: Pager, turn: Turn) {
   }
 
   if fill(edit pager, lower) is :overfull {
-    split_child(edit pager, Turn { parent: turn.parent, position, child: lower }, is_append: false)
+    split_child(edit pager, Turn { parent: turn.parent, position, child: lower }, :middle)
   }
 }
 
-fn add_level(edit pager: Pager, root: PageId, is_append: Bool) {
+fn add_level(edit pager: Pager, root: PageId, cut: node.Cut) {
   child = pager.add(pager.fetch(root))
   pager.change(root, (edit page) => page = :branch(Branch { keys: [], children: [child] }))
-  split_child(edit pager, Turn { parent: root, position: 0, child }, is_append)
+  split_child(edit pager, Turn { parent: root, position: 0, child }, cut)
 }
 
 // Replaces a root that has only one child with that child.
