@@ -287,10 +287,10 @@ fn Pager.verified_owner(edit self, id: PageId) -> PageId {
 }
 
 // Drops the free pages at the end of the store, and any page of the map that's left with no page
-// after it. The file is cut when the change is committed.
-pub fn Pager.drop_unused_end(edit self) {
+// after it, but none of the first `kept`. The file is cut when the change is committed.
+pub fn Pager.drop_unused_end(edit self, kept: Int = 0) {
   end = @map.space.page_count
-  @map.drop_unused_end(@file)
+  @map.drop_unused_end(@file, kept)
   for id in @map.space.page_count..end {
     @clean.swap_remove(id)
     @dirty.swap_remove(id)

@@ -263,7 +263,8 @@ fn PointerMap.grow(edit self) -> PageId {
 }
 
 // Drops the free pages at the end, and any page of the map that's left with no page after it.
-pub fn PointerMap.drop_unused_end(edit self, file: DataFile) {
+// It leaves the first `kept` pages, even if they're free.
+pub fn PointerMap.drop_unused_end(edit self, file: DataFile, kept: Int) {
   // Every page that's in use keeps its entry, and so its place in the file.
   claim every saved: List<Entry>, id: PageId {
     if @saved.could_be(saved) and (old self).entry_given(saved, id) is :owned(_) {
@@ -271,22 +272,22 @@ pub fn PointerMap.drop_unused_end(edit self, file: DataFile) {
     }
   }
 
-  // The file then ends with its header, or with a page that's in use.
+  // The file then ends with its header, or with a page that's kept or in use.
   claim every saved: List<Entry> {
-    if succeeds and @saved.could_be(saved) and @space.page_count > 1 {
+    if succeeds and @saved.could_be(saved) and @space.page_count > max(kept, 1) {
       @entry_given(saved, @space.page_count - 1) is :owned(_)
     }
   }
 
-  claim min(old @space.page_count, 1) <= @space.page_count <= old @space.page_count
+  claim min(old @space.page_count, max(kept, 1)) <= @space.page_count <= old @space.page_count
   claim if succeeds
-      and old @space.page_count > 1
+      and old @space.page_count > max(kept, 1)
       and (old @changes).get(old @space.page_count - 1) == :free {
     @space.page_count < old @space.page_count
   }
 
-  while @space.page_count > 1 {
-    invariant min(old @space.page_count, 1) <= @space.page_count <= old @space.page_count
+  while @space.page_count > max(kept, 1) {
+    invariant min(old @space.page_count, max(kept, 1)) <= @space.page_count <= old @space.page_count
     invariant @space.page_count < old @space.page_count or identical(@changes, old @changes)
 
     if not @drop_last_page(file) { return }

@@ -45,7 +45,7 @@ pub fn Job.step(
 ) -> Report {
   // The limit and the report are those that the claims of `pack` and `compact` are about.
   claim before pack(_, _, _, limit) { limit == max_pages }
-  claim before shrink.compact(_, limit) { limit == max_pages }
+  claim before shrink.compact(_, limit, _) { limit == max_pages }
   claim pack.calls.size <= 1 and shrink.compact.calls.size <= 1
   claim if succeeds { last pack returned freed and result.pages_freed == freed }
   claim if succeeds {
@@ -54,7 +54,7 @@ pub fn Job.step(
 
   // It only finishes with free pages left if the file is no shorter than after the step before.
   claim if succeeds and @is_finished and not old @is_finished {
-    @sweeps.is_empty() and any shrink.compact(compacted, _) returned _ {
+    @sweeps.is_empty() and any shrink.compact(compacted, _, _) returned _ {
       result.shrinking.free_pages == compacted.space().free_count
         and (compacted.space().free_count == 0
           or (old @page_count_once_packed is some(count) and compacted.space().page_count >= count))

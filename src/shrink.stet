@@ -1,4 +1,5 @@
 // Gives disk space back, by moving the last pages into earlier holes and cutting the file.
+import ./layout { PageId }
 import ./pager { Pager, changing, default_cache_bytes }
 
 // Shrinking has finished when `free_pages` is 0.
@@ -16,11 +17,11 @@ pub fn Report.followed_by(self, next: Report) -> Report {
 // so they don't count toward the limit.
 pub fn step(store: Path, max_moves: Size, cache_bytes: Size = default_cache_bytes) -> Report {
   // The limit and the report are those that the claims of `compact` are about.
-  claim before compact(_, limit) { limit == max_moves }
+  claim before compact(_, limit, kept) { limit == max_moves and kept == 0 }
   claim compact.calls.size <= 1
   claim if succeeds { last compact returned moves and result.pages_moved == moves }
   claim if succeeds {
-    any compact(compacted, _) returned _ { result.free_pages == compacted.space().free_count }
+    any compact(compacted, _, _) returned _ { result.free_pages == compacted.space().free_count }
   }
 
   var pages_moved = 0, free_pages: Size = 0
@@ -32,13 +33,18 @@ pub fn step(store: Path, max_moves: Size, cache_bytes: Size = default_cache_byte
   Report { pages_moved, bytes_returned, free_pages }
 }
 
-// Returns how many pages it moved.
-pub fn compact(edit pager: Pager, max_moves: Size) -> Size {
+// Returns how many pages it moved. It doesn't make the store shorter than `kept` pages.
+pub fn compact(edit pager: Pager, max_moves: Size, kept: Int = 0) -> Size {
   claim Pager.move_to_lowest_hole.calls.size <= max_moves
   claim if succeeds { result == Pager.move_to_lowest_hole.calls.size }
 
-  // It stops short of its limit only when no free page remains.
-  claim if succeeds { result == max_moves or pager.space().free_count == 0 }
+  // It stops short of its limit only when no free page remains, or none but those that it's to
+  // keep.
+  claim if succeeds and result < max_moves {
+    pager.space().free_count == 0 or 0 < pager.space().page_count <= kept
+  }
+
+  claim pager.space().page_count >= min((old pager).space().page_count, kept)
 
   // Each move makes the file shorter, so shrinking comes to an end.
   claim if succeeds {
@@ -46,13 +52,15 @@ pub fn compact(edit pager: Pager, max_moves: Size) -> Size {
   }
 
   var moves: Size = 0
-  pager.drop_unused_end()
+  pager.drop_unused_end(kept)
   while moves < max_moves and pager.space().free_count > 0 {
     invariant pager.space().page_count <= (old pager).space().page_count - moves
 
-    pager.move_to_lowest_hole(pager.space().page_count - 1)
+    last: PageId = pager.space().page_count - 1
+    if last < kept { break }
+    pager.move_to_lowest_hole(last)
     moves += 1
-    pager.drop_unused_end()
+    pager.drop_unused_end(kept)
     pager.make_room()
   }
 

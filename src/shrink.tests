@@ -67,6 +67,22 @@ test "a store with no tables shrinks to its header" {
   reading("db", audit.verify)
 }
 
+test "compacting stops at the pages that it's to keep, whether the last are in use or free" {
+  create_with_a_large_hole()
+  kept = file_size() / 128 - each(0, 1, 40)
+  ends_in_holes = each(false, true)
+  changing("db", (edit pager) => {
+    if ends_in_holes {
+      for name in kept_names { tables.drop(edit pager, name) }
+    }
+
+    _ = compact(edit pager, 1000, kept)
+  })
+
+  expect file_size() == kept * 128
+  if ends_in_holes { reading("db", audit.verify) } else { expect_intact() }
+}
+
 fn saved_page(id: PageId) -> Page { reading("db", pager => pager.fetch(id)) }
 
 // Replaces a page behind the pager's back, with a good checksum.
