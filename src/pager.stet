@@ -181,6 +181,7 @@ pub fn Pager.add(edit self, take page: Page) -> PageId {
 
   claim @map.saved.follows((old @map).saved)
   claim if old @map.space.free_count > 0 { @map.space.page_count == old @map.space.page_count }
+  claim @map.space.free_count >= old @map.space.free_count - 1
 
   id = @map.allocate(@file)
   if @map.was_free(@file, id) { @file.skip_journal_for(id) }

@@ -198,6 +198,7 @@ pub fn PointerMap.allocate(edit self, file: DataFile) -> PageId {
 
   // The file only grows if it has no holes.
   claim if old @space.free_count > 0 { @space.page_count == old @space.page_count }
+  claim @space.free_count >= old @space.free_count - 1
 
   if @space.free_count == 0 { return @grow() }
   id = @next_hole(file)

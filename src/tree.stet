@@ -1,7 +1,7 @@
 // A table's rows, in a B+tree. The root stays in its page as the tree grows taller or shorter.
 import ./layout { PageId }
 import ./node
-import ./page { Branch, Page, Row, damaged }
+import ./page { Branch, Page, Row, Space, damaged }
 import ./page_format { max_children }
 import ./pager { Pager }
 import ./values
@@ -161,7 +161,10 @@ pub fn split_leaf(edit pager: Pager, root: PageId, route: Route, count: Size) ->
   // Each split takes a page, and the root's takes two.
   is_root_split = splits > route.turns.size
   if pager.space().free_count < splits + Int(is_root_split) { return false }
-  for turn in reverse route.turns.last_items(splits) {
+  turns = route.turns.last_items(splits)
+  for at, turn in reverse turns {
+    invariant takes_at_most(turns.size - at, (old pager).space(), pager.space())
+
     split_child(edit pager, turn, :after_rows(count))
   }
 
@@ -169,7 +172,15 @@ pub fn split_leaf(edit pager: Pager, root: PageId, route: Route, count: Size) ->
   true
 }
 
+// Whether a change took no more than `pages`, and took them from the free ones if it could.
+spec fn takes_at_most(pages: Int, before: Space, after: Space) -> Bool {
+  before.free_count < pages
+    or (after.page_count == before.page_count and after.free_count >= before.free_count - pages)
+}
+
 fn split_child(edit pager: Pager, turn: Turn, cut: node.Cut) {
+  claim takes_at_most(1, (old pager).space(), pager.space())
+
   split = pager.change(turn.child, (edit page) => node.split(edit page, cut))
   upper = pager.add(take split.upper)
   pager.change(turn.parent, (edit page) => {
@@ -201,6 +212,8 @@ pub fn merge_child(edit pager: Pager, turn: Turn) {
 }
 
 fn add_level(edit pager: Pager, root: PageId, cut: node.Cut) {
+  claim takes_at_most(2, (old pager).space(), pager.space())
+
   child = pager.add(pager.fetch(root))
   pager.change(root, (edit page) => page = :branch(Branch { keys: [], children: [child] }))
   split_child(edit pager, Turn { parent: root, position: 0, child }, cut)
