@@ -76,7 +76,7 @@ pub fn spread_leaf(edit pager: Pager, root: PageId, key: Int, share: Size) -> Ne
 }
 
 // Returns how many of these rows or children, from the first on, fit in one page.
-fn fitting(sizes: [Size], room: Size) -> Size {
+pub fn fitting(sizes: [Size], room: Size) -> Size {
   claim result <= sizes.size and sizes[..result].sum() <= room
   claim result == sizes.size or sizes[..result + 1].sum() > room
 
