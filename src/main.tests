@@ -513,6 +513,21 @@ test "a fill doesn't make the file longer, though its leaves are over their shar
   })
 }
 
+test "a fill spreads full leaves into the pages that a deletion has freed" with scenarios {
+  with_full_leaves(() => {
+    expect ebb("delete-range events 13 24") == "deleted 12 rows\n"
+    rows = ebb("scan events")
+    expect ebb("repack --fill 50 --dry-run")
+      == "events: 3 pages, 5 when packed\nwould return 0 bytes\n"
+    expect ebb("repack --fill 50 --pages {each(1, 1000)} --pause 1s")
+      .ends_with("in all: freed -2 pages, moved 0 pages, returned 0 bytes, 0 free pages left\n")
+    expect ebb("scan events") == rows and ebb("check") == "ok\n"
+
+    spread = data_bytes()
+    expect ebb("repack --fill 50") == nothing_repacked and data_bytes() == spread
+  })
+}
+
 test "a dry run counts long values and not names, and all that the file would lose" with scenarios {
   with_store(() => {
     long_name = "a".repeat(200)
@@ -528,7 +543,8 @@ test "a dry run counts long values and not names, and all that the file would lo
     ]
 
     expect ebb("repack pets --dry-run") == "pets: 4 pages, 4 when packed\nwould return 4096 bytes\n"
-    expect ebb("repack").ends_with("returned 4096 bytes, 0 free pages left\n")
+    expect ebb(each("repack", "repack --fill 70"))
+      .ends_with("returned 4096 bytes, 0 free pages left\n")
   })
 }
 

@@ -108,9 +108,7 @@ fn spread(share: Size) -> Bool {
 }
 
 fn add_free_pages(count: Size) {
-  changing("db", (edit pager) => {
-    for id in List.filled_by(count, _ => pager.add(:blank)) { _ = pager.remove(id) }
-  })
+  changing("db", (edit pager) => shapes.add_free_pages(edit pager, count))
 }
 
 fn saved_rows_per_leaf() -> List<Int> {

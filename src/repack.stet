@@ -1,10 +1,17 @@
 // Packs tables in steps, and gives back the pages that this frees.
-import ./layout { FillPercent }
-import ./packing
+//
+// Below a fill of 100, it also spreads the leaves that are over their share, which takes pages. The
+// file may not grow, so it surveys the tables first, and then spreads with what packing has freed.
+import ./layout { FillPercent, PageId }
+import ./node
+import ./packing { Next }
 import ./pager { Pager, changing, default_cache_bytes }
+import ./plan
 import ./shrink
+import ./survey { Survey }
 import ./sweep { Sweep }
 import ./tables
+import ./tree
 
 pub data Report { pages_freed: Int, shrinking: shrink.Report }
 
@@ -24,16 +31,19 @@ pub fn Report.is_empty(self) -> Bool {
 pub type Job {
   share: Size,                           // How many bytes of rows a leaf gets.
   sweeps: List<Sweep>,                   // The next is last.
+  to_survey: List<Sweep>,                // The same sweeps, until they've been over the leaves.
+  surveys: List<Survey>,                 // One for each of those, in the same order.
+  kept: Int = 0,                         // How many of the file's pages are kept for spreading.
   page_count_once_packed: Size? = none,  // After the last step, if that left nothing to pack.
   pub readonly is_finished: Bool = false,
 }
 
 // Begins a repack of every table, or of just the one that's named.
 pub fn Job.new(pager: Pager, only: Str?, fill: FillPercent) -> Job {
-  Job {
-    share: layout.leaf_share(pager.page_size, fill),
-    sweeps: tables.roots(pager, only).reversed().map(((name, root)) => Sweep(pager, name, root)),
-  }
+  sweeps = tables.roots(pager, only).reversed().map(((name, root)) => Sweep(pager, name, root))
+  to_survey: List<Sweep> = if fill < 100 { sweeps } else { [] }
+  surveys = to_survey.map(_ => Survey(pager.page_size, fill))
+  Job { share: layout.leaf_share(pager.page_size, fill), sweeps, to_survey, surveys }
 }
 
 // Takes one step, which is one transaction. If it fails, the job can't go on.
@@ -43,6 +53,75 @@ pub fn Job.step(
   max_pages: Size,
   cache_bytes: Size = default_cache_bytes,
 ) -> Report {
+  claim before Job.survey_step(_, _, limit, _) { limit == max_pages }
+  claim before Job.packing_step(_, _, limit, _) { limit == max_pages }
+  claim Job.survey_step.calls.size + Job.packing_step.calls.size == 1
+  claim if succeeds {
+    last Job.survey_step returned result or last Job.packing_step returned result
+  }
+
+  claim if @is_finished != old @is_finished { Job.packing_step called }
+
+  if @to_survey.is_empty() {
+    @packing_step(store, max_pages, cache_bytes)
+  } else {
+    @survey_step(store, max_pages, cache_bytes)
+  }
+}
+
+// This changes no page. But like any change, it finishes a cut that was killed.
+fn Job.survey_step(edit self, store: Path, max_pages: Size, cache_bytes: Size) -> Report {
+  claim survey_leaf.calls.size <= max_pages
+  claim Pager.change never called and Pager.add never called and Pager.remove never called
+
+  var free_pages: Size = 0
+  bytes_returned = changing(store, cache_bytes, (edit pager) => {
+    roots = roots_for(edit pager, @to_survey, max_pages)
+    for _ in 0..max_pages {
+      at = @to_survey.size - 1
+      edit sweep = @to_survey.last() else break
+      next: Next = if roots.get(sweep.table) is some(root) {
+        survey_leaf(edit pager, root, sweep.key, edit @surveys[at])
+      } else {
+        :nothing  // The table has been dropped.
+      }
+
+      if not sweep.advance(next) or sweep.level > 0 { _ = @to_survey.pop() }
+      pager.make_room()
+    }
+
+    if @to_survey.is_empty() { @plan_spreading(pager) }
+    free_pages = pager.space().free_count
+  })
+
+  Report { pages_freed: 0, shrinking: shrink.Report { pages_moved: 0, bytes_returned, free_pages } }
+}
+
+// Adds the leaf that has this key to the survey, with each branch whose first leaf it is.
+fn survey_leaf(edit pager: Pager, root: PageId, key: Int, edit survey: Survey) -> Next {
+  route = tree.route_to(edit pager, root, key)
+  survey.add_leaf(pager.look(route.leaf, node.sizes))
+  for turn in reverse route.turns {
+    if turn.position > 0 { break }
+    survey.add_branch()
+  }
+
+  if route.next_key is some(next) { :key(next) } else { :nothing }
+}
+
+fn Job.plan_spreading(edit self, pager: Pager) {
+  estimates = replace(edit @surveys, []).reversed().map(survey => survey.estimate())
+  planned = plan.of(estimates, pager.page_size, pager.space())
+  var spreads = List<Sweep>()
+  for at, tree_plan in planned.trees.reversed() {
+    if tree_plan.is_spread { spreads.push(@sweeps[at].to_spread()) }
+  }
+
+  if not spreads.is_empty() { @kept = planned.kept }
+  @sweeps = spreads + @sweeps
+}
+
+fn Job.packing_step(edit self, store: Path, max_pages: Size, cache_bytes: Size) -> Report {
   // The limit and the report are those that the claims of `pack` and `compact` are about.
   claim before pack(_, _, _, limit) { limit == max_pages }
   claim before shrink.compact(_, limit, _) { limit == max_pages }
@@ -64,7 +143,7 @@ pub fn Job.step(
   var pages_freed = 0, pages_moved = 0, free_pages: Size = 0, page_count: Size = 0
   bytes_returned = changing(store, cache_bytes, (edit pager) => {
     pages_freed = pack(edit pager, edit @sweeps, @share, max_pages)
-    pages_moved = shrink.compact(edit pager, max_pages)
+    pages_moved = shrink.compact(edit pager, max_pages, if @sweeps.is_empty() { 0 } else { @kept })
     free_pages = pager.space().free_count
     page_count = pager.space().page_count
   })
@@ -80,27 +159,48 @@ pub fn Job.step(
   Report { pages_freed, shrinking: shrink.Report { pages_moved, bytes_returned, free_pages } }
 }
 
-// Returns how many pages it freed.
+// Returns how many pages it freed, which is negative if spreading took more.
 fn pack(edit pager: Pager, edit sweeps: List<Sweep>, share: Size, max_pages: Size) -> Int {
-  claim packing.pack_page.calls.size <= max_pages
+  claim packing.pack_page.calls.size <= max_pages and visit.calls.size <= max_pages
   claim pager.space().page_count == (old pager).space().page_count
 
   free_before = pager.space().free_count
-
-  // Each table takes at least one of the step's pages, so it can't reach more than these.
-  names = Set.of(sweeps.last_items(max_pages).map(sweep => sweep.table))
-  roots = tables.roots_to_change(edit pager, names)
+  roots = roots_for(edit pager, sweeps, max_pages)
   for _ in 0..max_pages {
     edit sweep = sweeps.last() else break
-    next: packing.Next = if roots.get(sweep.table) is some(root) {
-      packing.pack_page(edit pager, root, sweep.level, sweep.key, share)
+    outcome: Next? = if roots.get(sweep.table) is some(root) {
+      visit(edit pager, root, sweep, share)
     } else {
-      :nothing  // The table has been dropped.
+      Next.nothing  // The table has been dropped.
     }
 
-    if not sweep.advance(next) { _ = sweeps.pop() }
+    if outcome is some(next) {
+      if not sweep.advance(next) { _ = sweeps.pop() }
+    } else if sweep.wait_for_pages() is some(branches) {
+      sweeps.push(branches)
+    } else {
+      _ = sweeps.pop()  // Other commands have taken the pages.
+    }
+
     pager.make_room()
   }
 
   pager.space().free_count - free_before
+}
+
+// Packs or spreads the page that the sweep has come to. Returns none if too few pages are free.
+fn visit(edit pager: Pager, root: PageId, sweep: Sweep, share: Size) -> Next? {
+  claim packing.pack_page.calls.size <= 1
+  claim pager.space().page_count == (old pager).space().page_count
+
+  if sweep.task is :spread and sweep.level == 0 {
+    packing.spread_leaf(edit pager, root, sweep.key, share)
+  } else {
+    packing.pack_page(edit pager, root, sweep.level, sweep.key, share)
+  }
+}
+
+// Each table takes at least one of the step's pages, so it can't reach more than these.
+fn roots_for(edit pager: Pager, sweeps: [Sweep], max_pages: Size) -> Map<List<u8>, PageId> {
+  tables.roots_to_change(edit pager, Set.of(sweeps.last_items(max_pages).map(sweep => sweep.table)))
 }

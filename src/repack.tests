@@ -55,32 +55,38 @@ fn run_to_end(only: Str?, max_pages: Size, fill: FillPercent = 100) {
   while not job.is_finished { _ = job.step("db", max_pages) }
 }
 
-test "every step keeps the rows and reports truly, and the last leaves the fewest pages" (
-  seed: u64,
-) {
-  var rng = random.new(seed)
-  create_ragged_store(30, edit rng)
-  only: Text? = if rng.below(2) == 0 { rng.choice(table_names) } else { none }
+// Runs a repack to its end, and returns what it leaves.
+fn check_each_step(only: Str?, fill: FillPercent, edit rng: random.Rng) -> Contents {
   max_pages = rng.choice([1, 2, 3, 7, 20, 1000]) else panic("there's a choice")
   first = contents()
-  var job = begin(only), before = first
+  var job = begin(only, fill), before = first
   while not job.is_finished {
     size_before = file_size()
     report = job.step("db", max_pages, cache_bytes: 128 * rng.below(40))
     after = contents()
     expect after.rows == first.rows
     expect report.pages_freed == before.pages.sum() - after.pages.sum()
-    expect report.shrinking.bytes_returned == size_before - file_size()
+    expect report.shrinking.bytes_returned == size_before - file_size() >= 0
     expect report.shrinking.free_pages == after.free_pages
     expect report.shrinking.pages_moved <= max_pages
     before = after
   }
 
   expect before.free_pages == 0
+  before
+}
+
+test "every step keeps the rows and reports truly, and the last leaves the fewest pages" (
+  seed: u64,
+) {
+  var rng = random.new(seed)
+  create_ragged_store(30, edit rng)
+  only: Text? = if rng.below(2) == 0 { rng.choice(table_names) } else { none }
+  first = contents()
+  last = check_each_step(only, 100, edit rng)
   for at, name in table_names {
     is_packed = only is none or only == name
-    expect before.pages[at]
-      == if is_packed { fewest_pages(first.rows[at]) } else { first.pages[at] }
+    expect last.pages[at] == if is_packed { fewest_pages(first.rows[at]) } else { first.pages[at] }
   }
 
   packed = io.read("db/data")
@@ -113,6 +119,59 @@ test "a repack gives exactly the pages and bytes that were forecast" (seed: u64)
   packed = io.read("db/data")
   run_to_end(only, 1 + rng.below(100), fill)
   expect io.read("db/data") == packed
+}
+
+fn add_free_pages(count: Size) {
+  changing("db", (edit pager) => shapes.add_free_pages(edit pager, count))
+}
+
+fn saved_rows_per_leaf(name: Str) -> List<Int> {
+  reading("db", pager => shapes.rows_per_leaf(pager, tables.root_of(pager, name)))
+}
+
+test "given the room, each leaf gets its share, and every step keeps the rows and reports truly" (
+  seed: u64,
+) {
+  var rng = random.new(seed)
+  create_ragged_store(20, edit rng)
+  add_free_pages(120)
+  only: Text? = if rng.below(2) == 0 { rng.choice(table_names) } else { none }
+  (fill, first) = (50 + rng.below(50), contents())
+  first_leaves = table_names.map(name => saved_rows_per_leaf(name))
+  last = check_each_step(only, fill, edit rng)
+  for at, name in table_names {
+    if only is none or only == name {
+      leaves = shapes.rows_per_leaf_at(fill, first.rows[at])
+      expect saved_rows_per_leaf(name) == leaves
+      expect last.pages[at] == shapes.pages_with(leaves.size, first.rows[at])
+    } else {
+      expect saved_rows_per_leaf(name) == first_leaves[at]
+    }
+  }
+}
+
+test "a table is spread in full or not at all, and a few pages beyond its own are enough" (
+  seed: u64,
+) {
+  var rng = random.new(seed)
+  data_file.create("db", 128)
+  changing("db", (edit pager) => add_ragged_table(edit pager, "t", rng.below(200), edit rng))
+  run_to_end(none, 1000)
+  (before, leaves_before, fill) = (contents(), saved_rows_per_leaf("t"), 50 + rng.below(50))
+  leaves = shapes.rows_per_leaf_at(fill, before.rows[0])
+  pages = shapes.pages_with(leaves.size, before.rows[0])
+  levels = 1 + [1, 10, 100].count(most => leaves.size > most)
+
+  spare = rng.below(levels + 3) - 1
+  add_free_pages(max(pages - before.pages[0] + spare, 0))
+  expected = reading("db", pager => forecast.of(pager, none, fill))
+  size_before = file_size()
+  run_to_end(none, 1 + rng.below(300), fill)
+  expect saved_rows_per_leaf("t") == leaves
+    or (saved_rows_per_leaf("t") == leaves_before and spare <= levels)
+  expect contents()
+    == Contents { ..before, pages: expected.tables.map(table => table.pages_when_packed) }
+  expect size_before - file_size() == expected.bytes_returned
 }
 
 // Each leaf could hold three rows.

@@ -54,6 +54,11 @@ fn add_ragged_level(
   parents
 }
 
+// Any holes that the file has already count toward these.
+pub fn add_free_pages(edit pager: Pager, count: Size) {
+  for id in List.filled_by(count, _ => pager.add(:blank)) { _ = pager.remove(id) }
+}
+
 fn bytes_in_leaf(value_size: Int) -> Int {
   if value_size > 50 { 14 } else { 10 + value_size }
 }

@@ -7,14 +7,16 @@ import ./page_format { max_children }
 pub type Survey {
   page_size: PageSize,
   share: Size,
+  pub readonly pages: Int = 0,
   spread: FullLeaves = FullLeaves {},
   packed_leaves: Int = 0,
   last_packed: List<Size> = [],  // The rows of the leaf that packing would be filling.
   spreading: Spreading = Spreading {},
 }
 
-// How many pages the tree would take. Packing comes first, and lets a leaf stay over its share.
-pub data Estimate { packed: Int, spread: SpreadEstimate? }
+// How many pages the tree takes, and would. Packing comes first, and lets a leaf stay over its
+// share.
+pub data Estimate { now: Int, packed: Int, spread: SpreadEstimate? }
 
 // Spreading is sure to finish if the tree may have `needed` pages, of which it ends in `pages`.
 // With `ample`, it seldom has to stop and pack the branches that it has split.
@@ -24,8 +26,11 @@ pub fn Survey.new(page_size: PageSize, fill: FillPercent) -> Survey {
   Survey { page_size, share: layout.leaf_share(page_size, fill) }
 }
 
+pub fn Survey.add_branch(edit self) { @pages += 1 }
+
 // Follows `packing.pack_page`.
 pub fn Survey.add_leaf(edit self, sizes: [Size]) {
+  @pages += 1
   for size in sizes { @spread.add(size, @share) }
 
   if @packed_leaves == 0 {
@@ -50,7 +55,7 @@ pub fn Survey.estimate(self) -> Estimate {
   pages = tree_pages(@spread.count, @page_size)
 
   // With none over its share, the packed leaves are those that the rows fill in turn.
-  if not spreading.has_work { return Estimate { packed: pages, spread: none } }
+  if not spreading.has_work { return Estimate { now: @pages, packed: pages, spread: none } }
 
   most_leaves = max(@packed_leaves + spreading.most_added, @spread.count)
   has_splits = most_leaves > @packed_leaves
@@ -58,6 +63,7 @@ pub fn Survey.estimate(self) -> Estimate {
   branches = pages - @spread.count
   ample = pages_to_split(@spread.count, @page_size) + branches
   Estimate {
+    now: @pages,
     packed: tree_pages(@packed_leaves, @page_size),
     spread: SpreadEstimate { pages, needed, ample },
   }

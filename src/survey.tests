@@ -18,9 +18,9 @@ fn estimate_of(row_counts: [Size], fill: FillPercent) -> Estimate {
 }
 
 test "there's nothing to spread if no leaf stays over its share" {
-  expect estimate_of([0], 50) == Estimate { packed: 1, spread: none }
-  expect estimate_of([6, 3, 3], 100) == Estimate { packed: 3, spread: none }
-  expect estimate_of([0, 1, 5, 0, 3], 50) == Estimate { packed: 4, spread: none }
+  expect estimate_of([0], 50) == Estimate { now: 1, packed: 1, spread: none }
+  expect estimate_of([6, 3, 3], 100) == Estimate { now: 3, packed: 3, spread: none }
+  expect estimate_of([0, 1, 5, 0, 3], 50) == Estimate { now: 5, packed: 4, spread: none }
 }
 
 fn pages_of(estimate: Estimate) -> (Int, Int, Int)? {
@@ -45,7 +45,7 @@ test "a survey foresees the leaves that packing and spreading really have" (seed
   var rng = random.new(seed)
   changing("db", (edit pager) => {
     add_ragged_table(edit pager, "t", rng.below(30), edit rng)
-    for id in List.filled_by(100, _ => pager.add(:blank)) { _ = pager.remove(id) }
+    shapes.add_free_pages(edit pager, 100)
     root = tables.root_to_change(edit pager, "t")
     (rows, fill) = (rows_of(pager, root), 50 + rng.below(51))
     var survey = Survey(128, fill)

@@ -12,14 +12,19 @@ import ./tree
 // With more, fewer old rows are skipped along with the new, but a repack reads more as it begins.
 const max_stretches = 64
 
+// What's done to the leaves. Branches are always packed.
+pub type Task = pack | spread
+
 pub type Sweep {
   pub readonly table: List<u8>,
   fences: List<Int>,  // The key at which each stretch but the last ends.
   allowance: Int,     // How many pages of a level may be packed in one stretch.
+  pub readonly task: Task = :pack,
   pub readonly level: Size = 0,
   pub readonly key: Int = Int.min_value(),
   stretch: Size = 0,
   packed_in_stretch: Int = 0,
+  has_waited: Bool = false,
 }
 
 // A node, and the lowest key of its range.
@@ -39,6 +44,22 @@ pub fn Sweep.new(pager: Pager, take table: List<u8>, root: PageId) -> Sweep {
     fences: subtrees[per_stretch..].chunks(per_stretch).map(stretch => stretch[0].low),
     allowance: 2 * per_stretch * most_leaves_at_height_of(pager, subtrees[0].id),
   }
+}
+
+// Spreading comes to at most four keys for each leaf that packing began with: one where a packed
+// leaf begins, and three where the rows pass a share, which is at least half of the room.
+pub fn Sweep.to_spread(self) -> Sweep {
+  Sweep { table: @table, fences: @fences, allowance: 4 * @allowance, task: :spread }
+}
+
+// Splitting leaves splits branches too, and packing those gives pages back. So if spreading runs
+// short, this returns a sweep of the branches to go first, unless that's been tried at this leaf.
+pub fn Sweep.wait_for_pages(edit self) -> Sweep? {
+  claim (result is none) == old @has_waited
+  claim identical(self, Sweep { ..old self, has_waited: true })
+
+  if replace(edit @has_waited, true) { return none }
+  Sweep { table: @table, fences: @fences, allowance: @allowance, level: 1 }
 }
 
 fn children_of(pager: Pager, parent: Subtree) -> List<Subtree> {
@@ -73,6 +94,7 @@ pub fn Sweep.advance(edit self, next: Next) -> Bool {
     result and @key == key and @level == old @level
   }
 
+  @has_waited = false
   match next {
     :key(key) => {
       @move_to(key)

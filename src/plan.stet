@@ -1,0 +1,47 @@
+// Decides which tables a repack has room to spread, since it may not make the file longer.
+// The dry run and the repack both go by this.
+import ./layout { PageSize }
+import ./page { Space }
+import ./survey { Estimate }
+
+pub data Plan {
+  trees: List<TreePlan>,  // One for each estimate.
+  page_count: Int,        // The file's, at the end.
+  kept: Int,              // How many of the file's pages to keep until the spreading is done.
+}
+
+pub data TreePlan { is_spread: Bool, pages: Int }
+
+// Every table is packed before any is spread. They then get the spare pages in this order.
+pub fn of(estimates: [Estimate], page_size: PageSize, space: Space) -> Plan {
+  movable = layout.movable_pages_in(page_size, space.page_count)
+  var spare = space.free_count + estimates.sum(tree => tree.now - tree.packed)
+  var trees = List<TreePlan>(), headroom = 0
+  for estimate in estimates {
+    tree = take_pages(estimate, edit spare)
+    if tree.is_spread and estimate.spread is some(spread) {
+      headroom = max(headroom, spread.ample - spread.pages)
+    }
+
+    trees.push(tree)
+  }
+
+  Plan {
+    trees,
+    page_count: layout.page_count_for(page_size, movable - spare),
+    kept: layout.page_count_for(page_size, movable - spare + headroom),
+  }
+}
+
+fn take_pages(estimate: Estimate, edit spare: Int) -> TreePlan {
+  claim result.pages - estimate.packed == old spare - spare
+  claim result.is_spread
+    == (estimate.spread is some(spread) and spread.needed <= estimate.packed + old spare)
+
+  if estimate.spread is some(spread) and spread.needed - estimate.packed <= spare {
+    spare -= spread.pages - estimate.packed
+    TreePlan { is_spread: true, pages: spread.pages }
+  } else {
+    TreePlan { is_spread: false, pages: estimate.packed }
+  }
+}
