@@ -313,7 +313,7 @@ type Action =
   | thin_out(Name)
   | recreate(Name)
   | shrink(StepPages)
-  | repack(Name, StepPages)
+  | repack(Name, StepPages, FillPercent?)
 
 // The model is a Map of the rows of both tables.
 type Model = Map<(Name, Int), Text>
@@ -347,12 +347,12 @@ fn apply(edit model: Model, action: Action) {
       expect moved <= limit and (moved == limit or left == 0)
       expect returned == size_before - data_bytes().size and returned >= moved * 128
     }
-    :repack(name, limit) => {
+    :repack(name, limit, fill) => {
+      command = "repack {name.name} --fill {fill else 100}"
       size_before = data_bytes().size
-      [pages, packed, promised] =
-        numbers_in(ebb("repack {name.name} --dry-run")) else panic("no forecast")
+      [pages, packed, promised] = numbers_in(ebb("{command} --dry-run")) else panic("no forecast")
       [.., freed, _, returned, left] =
-        numbers_in(ebb("repack {name.name} --pages {limit + 1}")) else panic("no report")
+        numbers_in(ebb("{command} --pages {limit + 1}")) else panic("no report")
       expect (freed, returned, left) == (pages - packed, promised, 0)
       expect returned == size_before - data_bytes().size
     }
@@ -611,6 +611,21 @@ test "whatever stops a repack, the rows are the same and the next one finishes" 
     scenarios.power_loss()
     expect data_bytes().size == size_after and ebb("repack --dry-run") == all_packed
     expect_thin_rows_kept()
+  })
+}
+
+test "whatever stops a spreading, the rows are the same and the next one finishes" with scenarios {
+  with_full_leaves(() => {
+    _ = ebb("delete-range events 13 24")
+    (rows, size) = (ebb("scan events"), data_bytes().size)
+    simulate(() => { _ = run_command("db repack --fill 50 --pages 3") })
+    expect ebb("scan events") == rows and ebb("check") == "ok\n" and data_bytes().size == size
+
+    _ = ebb("repack --fill 50")
+    scenarios.power_loss()
+    expect ebb("repack --fill 50 --dry-run")
+      == "events: 5 pages, 5 when packed\nwould return 0 bytes\n"
+    expect ebb("scan events") == rows and ebb("check") == "ok\n"
   })
 }
 

@@ -199,7 +199,7 @@ test "a step packs as many pages as it's allowed, and no more" {
 test "a step reads only a few pages of a large table that has nothing to pack" {
   create_with_leaves_of(3, 1000)
   run_to_end(none, 1000)
-  var job = begin()
+  var job = begin(fill: each(100, 70))
   while not job.is_finished {
     before = Disk.read_at.calls.size
     expect job.step("db", 10).is_empty() and Disk.read_at.calls.size - before < 100
@@ -265,6 +265,57 @@ test "rows that keep arriving don't keep a repack going, or keep it from the old
   )
 }
 
+test "rows that keep arriving don't keep a survey or a spreading going" {
+  create_with_leaves_of(3, 20)
+  add_free_pages(2000)
+  start = each(-1_000_000, 1_000_000)
+  var job = begin(fill: 70), steps = 0
+  while not job.is_finished {
+    expect steps < 200
+    put_rows("t", start + 12 * steps, 12)
+    _ = job.step("db", 2)
+    steps += 1
+  }
+
+  expect contents().rows[0].size == 60 + 12 * steps
+}
+
+test "tables get the spare pages in order of their names, even those that a later one frees" {
+  data_file.create("db", 128)
+  for (name, leaves) in [("a", 8), ("b", 4), ("c", 2), ("d", 9)] {
+    changing("db", (edit pager) => tables.create(edit pager, name))
+    put_rows(name, 0, 6 * leaves, size: 10)
+  }
+
+  // At this fill a needs six more pages, b two and c one. With shorter rows, d gives two.
+  put_rows("d", 0, 54, size: 0)
+  _ = shrink.step("db", 1000)
+  expect contents().pages == [9, 5, 3, 10]
+  run_to_end(none, each(1, 1000), 67)
+  expect contents().pages == [9, 7, 3, 8]
+}
+
+test "a repack ends with every row if a shrink cuts off the pages that it kept" {
+  create_with_leaves_of(3, 20)
+  add_free_pages(30)
+  rows = contents().rows
+  var job = begin(fill: 70)
+  for _ in 0..each(0..15) { _ = job.step("db", 5) }
+  _ = shrink.step("db", 1000)
+  size = file_size()
+  while not job.is_finished { _ = job.step("db", 5) }
+  expect contents().rows == rows and contents().free_pages == 0 and file_size() <= size
+}
+
+test "a repack that's stopped after any step keeps the pages for the next to finish" {
+  create_with_leaves_of(3, 20)
+  add_free_pages(30)
+  var job = begin(fill: 70)
+  for _ in 0..each(0..15) { _ = job.step("db", 5) }
+  run_to_end(none, 1000, 70)
+  expect saved_rows_per_leaf("t") == List.filled(30, 2)
+}
+
 test "a long value that keeps being replaced doesn't keep a repack going" {
   create_with_leaves_of(2, 10)
   var job = begin(), steps = 0
@@ -283,8 +334,9 @@ test "a table that's dropped at any point is no error, and its pages are returne
   changing("db", (edit pager) => tables.create(edit pager, "u"))
   put_rows("u", 0, 1, size: 2000)
   delete_rows("t", [0, 1, 3, 4])
-  var job = begin(each(none, "t"))
-  for _ in 0..each(0..8) { _ = job.step("db", 2) }
+  (fill, most_steps) = each((100, 8), (50, 25))
+  var job = begin(each(none, "t"), fill)
+  for _ in 0..each(0..most_steps) { _ = job.step("db", 2) }
   is_running = not job.is_finished
   changing("db", (edit pager) => tables.drop(edit pager, "t"))
   while not job.is_finished { _ = job.step("db", 2) }
@@ -306,19 +358,47 @@ test "two repacks and a shrink, in any order of steps, leave the fewest pages" (
   expect contents() == Contents { rows, pages: rows.map(fewest_pages), free_pages: 0 }
 }
 
-test "at no point in a repack is the file longer, or is there more than a small journal" {
-  create_with_leaves_of(2, 200)
+test "repacks with different fills, in any order of steps, keep the rows and add no page" (
+  seed: u64,
+) {
+  var rng = random.new(seed)
+  create_ragged_store(60, edit rng)
+  add_free_pages(rng.below(100))
+  rows = contents().rows
+  var jobs = List.filled_by(3, _ => begin(fill: 50 + rng.below(51)))
+  while jobs.any(job => not job.is_finished) {
+    Fs.max_file_size = file_size()
+    edit job = jobs[rng.below(jobs.size)]
+    if not job.is_finished { _ = job.step("db", 1 + rng.below(20)) }
+  }
+
+  expect contents().rows == rows
+}
+
+// Runs a repack on a disk that has room for only a small journal.
+fn run_on_full_disk(fill: FillPercent) {
   Fs.max_file_size = file_size()
   Fs.free_bytes = 30 * 128
-  var job = begin()
+  var job = begin(fill: fill)
   while not job.is_finished {
     _ = job.step("db", 3, cache_bytes: 0)
     Fs.max_file_size = file_size()
     Fs.free_bytes = 30 * 128
     expect io.list_names("db") == ["data"]
   }
+}
 
+test "at no point in a repack is the file longer, or is there more than a small journal" {
+  create_with_leaves_of(2, 200)
+  run_on_full_disk(100)
   expect contents().pages == [fewest_pages(contents().rows[0])]
+}
+
+test "spreading needs no more disk than packing does" {
+  create_with_leaves_of(3, 200)
+  add_free_pages(100)
+  run_on_full_disk(70)
+  expect saved_rows_per_leaf("t") == List.filled(300, 2)
 }
 
 test "a page that's wrong, with a good checksum, causes no panic and no endless loop" (seed: u64) {
