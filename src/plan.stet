@@ -14,10 +14,20 @@ pub data TreePlan { is_spread: Bool, pages: Int }
 
 // Every table is packed before any is spread. They then get the spare pages in this order.
 pub fn of(estimates: [Estimate], page_size: PageSize, space: Space) -> Plan {
+  // The trees are never promised more pages than they have now and the file has free.
+  claim if estimates.all(is_sensible) {
+    result.trees.sum(tree => tree.pages) <= estimates.sum(tree => tree.now) + space.free_count
+  }
+
   movable = layout.movable_pages_in(page_size, space.page_count)
-  var spare = space.free_count + estimates.sum(tree => tree.now - tree.packed)
+  var spare =
+    space.free_count + estimates.sum(tree => tree.now) - estimates.sum(tree => tree.packed)
   var trees = List<TreePlan>(), headroom = 0
-  for estimate in estimates {
+  for at, estimate in estimates {
+    invariant spare >= 0 or not estimates.all(is_sensible)
+    invariant trees.sum(tree => tree.pages) + spare + estimates[at..].sum(tree => tree.packed)
+      == estimates.sum(tree => tree.now) + space.free_count
+
     tree = take_pages(estimate, edit spare)
     if tree.is_spread and estimate.spread is some(spread) {
       headroom = max(headroom, spread.ample - spread.pages)
@@ -31,6 +41,11 @@ pub fn of(estimates: [Estimate], page_size: PageSize, space: Space) -> Plan {
     page_count: layout.page_count_for(page_size, movable - spare),
     kept: layout.page_count_for(page_size, movable - spare + headroom),
   }
+}
+
+spec fn is_sensible(estimate: Estimate) -> Bool {
+  estimate.packed <= estimate.now
+    and if estimate.spread is some(spread) { spread.pages <= spread.needed } else { true }
 }
 
 fn take_pages(estimate: Estimate, edit spare: Int) -> TreePlan {
