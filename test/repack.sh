@@ -16,6 +16,7 @@ kept rows > expected
 "$PROGRAM" db create events
 "$PROGRAM" db load events < rows > /dev/null
 thin db rows
+cp -R db roomy
 
 before=$(wc -c < db/data)
 "$PROGRAM" db repack --dry-run > forecast
@@ -36,6 +37,26 @@ cp db/data packed
 "$PROGRAM" db repack > /dev/null
 cmp db/data packed
 
+echo 'At a fill of 80 they give what its dry run said, and then take scattered puts without growing.'
+"$PROGRAM" roomy repack --fill 80 --dry-run > forecast
+"$PROGRAM" roomy repack --fill 80 > report
+after=$(wc -c < roomy/data)
+freed=$(awk 'NR == 1 { print $2 - $4 }' forecast)
+test "$(tail -n 1 forecast)" = "would return $((before - after)) bytes"
+tail -n 1 report | grep -q "^in all: freed $freed pages, .* $((before - after)) bytes, 0 free pages"
+"$PROGRAM" roomy scan events | cmp - expected
+test "$("$PROGRAM" roomy check)" = ok
+
+# A leaf's share is 3270 bytes, which is 46 of these rows, and a branch has 341 children.
+leaves=$((($(wc -l < expected) + 45) / 46))
+test "$(awk 'NR == 1 { print $4 }' forecast)" = $((leaves + (leaves + 340) / 341 + 1))
+
+cp roomy/data packed
+"$PROGRAM" roomy repack --fill 80 > /dev/null
+cmp roomy/data packed
+awk '$1 % 10 == 0' rows | "$PROGRAM" roomy load events > /dev/null
+test "$(wc -c < roomy/data)" = "$after"
+
 echo 'After any number of kills, a repack ends as the first dry run said.'
 awk 'BEGIN { for (key = 1; key <= 20000; key++) printf "%d\t%0" (1 + key % 300) "d\n", key, key }' > rows
 kept rows > expected
@@ -45,25 +66,29 @@ kept rows > expected
 thin small rows
 cp -R small busy
 
-before=$(wc -c < small/data)
-promised=$("$PROGRAM" small repack --dry-run | awk 'END { print $3 }')
-for round in $(seq 30); do
-  "$PROGRAM" small repack --pages $((20 * round)) --pause 1ms > /dev/null &
-  repacker=$!
-  sleep "0.0$((round % 4))$((round % 10))"
+for fill in 100 85; do
+  store=fill_$fill
+  cp -R small "$store"
+  before=$(wc -c < "$store"/data)
+  promised=$("$PROGRAM" "$store" repack --fill "$fill" --dry-run | awk 'END { print $3 }')
+  for round in $(seq 30); do
+    "$PROGRAM" "$store" repack --fill "$fill" --pages $((20 * round)) --pause 1ms > /dev/null &
+    repacker=$!
+    sleep "0.0$((round % 4))$((round % 10))"
 
-  # The repack may have finished already.
-  kill -9 "$repacker" 2> /dev/null || true
-  wait "$repacker" 2> /dev/null || test $? = 137
+    # The repack may have finished already.
+    kill -9 "$repacker" 2> /dev/null || true
+    wait "$repacker" 2> /dev/null || test $? = 137
 
-  test "$(wc -c < small/data)" -le "$before"
-  "$PROGRAM" small scan events | cmp - expected
-  test "$("$PROGRAM" small check)" = ok
+    test "$(wc -c < "$store"/data)" -le "$before"
+    "$PROGRAM" "$store" scan events | cmp - expected
+    test "$("$PROGRAM" "$store" check)" = ok
+  done
+
+  "$PROGRAM" "$store" repack --fill "$fill" > /dev/null
+  test "$(wc -c < "$store"/data)" = $((before - promised))
+  test "$(ls -A "$store")" = data
 done
-
-"$PROGRAM" small repack > /dev/null
-test "$(wc -c < small/data)" = $((before - promised))
-test "$(ls -A small)" = data
 
 echo 'It ends though rows arrive faster than it packs, and they are all kept.'
 trap 'touch stop; wait' EXIT
