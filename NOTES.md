@@ -4,7 +4,8 @@
 - `--fill` asks that no leaf have more than its share. For a table whose leaves are fuller than
   that, this can take more pages than the file has, and rule 10 forbids a longer file. The rule
   wins: such a table's fuller leaves aren't spread out, and the repack still succeeds. So `--fill`
-  does nothing for a newly loaded store. Should it be allowed to make the file longer?
+  leaves no room in a newly loaded store. The same goes for a table that would only just fit, since
+  spreading in steps can need a few pages to work in. Should it be allowed to make the file longer?
 
 ## Rules that must always hold
 1. Every row reads the same after any step of a shrink or a repack.
@@ -39,7 +40,8 @@
   can free a few more pages than its limit.
 - A repack covers the tables that were there when it began. It divides each into at most 64 ranges
   of keys, and skips the rest of a range that has grown to more than twice the pages that it could
-  have had. So old rows that are close after a flood of new ones may stay as they were.
+  have had, or eight times when spreading. So old rows that are close after a flood of new ones may
+  stay as they were.
 - Once its tables are packed, a repack ends when no page is free, or when other commands have kept
   the file from getting any shorter since its last step. It then succeeds with free pages left.
 - Below a fill of 100, a repack first reads its tables' leaves, in steps that change nothing. It
@@ -47,13 +49,14 @@
   steps don't cut off the pages that spreading will need. Reading or spreading a leaf counts toward
   a step's limit as packing one does.
 - A table is spread in full or not at all. The tables get the file's spare pages in the order of
-  their names, and those include the pages that this repack frees. To split leaves in a tree of
-  three levels or more can take a few pages beyond those that it ends in, at most one for each level.
+  their names, and those include the pages that this repack frees. A table may need a few beyond
+  those that it ends in: at most one for each level of its tree, and one more.
 - In a table that isn't spread, each leaf is still filled up to the share from those after it. One
   that's over the share only loses the rows that the leaf before it takes.
 - If other commands use or cut off the pages that were kept for spreading, the rest of that table
   isn't spread, and the repack still succeeds.
-- `freed` is negative if spreading took more pages than packing gave.
+- `freed` is negative, for a step or in all, if spreading took more pages than packing gave. A dry
+  run then gives more pages "when packed" than the table has.
 - A repack saves no place. Run again, it reads through what's packed already.
 - The bytes returned are how much shorter the file became, so they include pages of the map that are
   no longer needed.

@@ -43,8 +43,8 @@ any bytes. The exit code is 1 if a command fails, and 2 for a wrong command line
 | `delete TABLE KEY...`, `delete-range TABLE FIRST LAST` | Delete rows. The file stays as large as it was. |
 | `shrink [--pages N]` | Takes one step, which moves at most N pages (1000 by default). |
 | `shrink --all [--pages N] [--pause TIME]` | Takes steps until no free page remains. Other commands run in the pauses (10ms by default). |
-| `repack [TABLE] [--pages N] [--pause TIME]` | Packs TABLE, or every table, into the fewest pages. Each step packs at most N pages, and then shrinks by at most N moves. The defaults are a shrink's. |
-| `repack [TABLE] --dry-run` | Prints what that would return, and changes nothing. |
+| `repack [TABLE] [--fill PERCENT] [--pages N] [--pause TIME]` | Packs TABLE, or every table, filling each leaf to PERCENT of its room. That's from 50 to 100, and the default of 100 gives the fewest pages. Each step packs at most N pages, and then shrinks by at most N moves. N and TIME default as for a shrink. |
+| `repack [TABLE] [--fill PERCENT] --dry-run` | Prints what that would return, and changes nothing. |
 | `stats` | Prints the file's size and how many pages are free. |
 | `check` | Reads every page in use, and compares the map with the real pointers. |
 
@@ -74,7 +74,8 @@ run says whether that's worthwhile. Here, every third row of the 100,000 above h
     in all: freed 172 pages, moved 148 pages, returned 704512 bytes, 0 free pages left
 
 **Full pages split again as rows are put among them,** or as values grow. So a table that gets such
-puts soon takes back much of what it gave. Rows that are added after the last key don't do that.
+puts soon takes back much of what it gave, unless `--fill` leaves room for them. Rows that are added
+after the last key don't do that.
 
 - A table's pages are those of its tree and its long values. `freed` is how many fewer the tables
   take, and a step that frees, moves and returns nothing prints no line. The dry run's total
@@ -86,6 +87,38 @@ puts soon takes back much of what it gave. Rows that are added after the last ke
 
 In one trial, ten million rows (1.1 GB) took 6 s to load. With 30% of them deleted at random, a dry
 run took 1 s, and a repack returned 337 MB in 11 s, with 35 MB of memory.
+
+## Choosing a fill
+With `--fill PERCENT`, each leaf gets as many rows as fit in that share of its room, which is the
+page size less 8 bytes. A row takes 10 bytes and its value, or 14 if the value has pages of its own.
+Branches are still packed full. The fill isn't saved, so later puts may use all of a page.
+
+Keep 100 for a table that's only read, or added to after its last key. Otherwise, think how much it
+will grow by scattered puts before the next repack, and **leave about twice that free,** since some
+leaves get more than their part. Then see by a dry run what that would return.
+
+In one trial, a table had 214,000 rows with 100-byte values, and 30% were deleted at random. These
+are the file's sizes in MB, before and after puts at random keys among the 150,000 that were left:
+
+| Fill | Repacked | After 7,500 puts (5% more) | After 30,000 (20% more) |
+|-|-:|-:|-:|
+| no repack | 23.9 | 23.9 | 24.7 |
+| 100 | 16.7 | 30.8 | 33.3 |
+| 95 | 17.6 | 22.2 | 34.8 |
+| 90 | 18.7 | 19.3 | 33.7 |
+| 85 | 19.9 | 19.9 | 28.4 |
+| 80 | 21.3 | 21.3 | 23.9 |
+| 70 | 23.7 | 23.7 | 23.9 |
+| 60 | 23.8 | 23.8 | 24.7 |
+
+**A fill never makes the file longer.** Leaves that are over the share are spread out, using pages
+that are free or that the repack frees. If those are too few for the whole table, as after a load or
+a repack at 100, its fuller leaves stay full, and the repack still succeeds. That happened above at
+60, which is why it left less room than 70. A dry run shows it by giving too few pages for the fill.
+So choose the fill before the space is given back, and don't shrink first.
+
+A step that spreads takes pages, so its `freed` can be negative. Below 100, a repack goes over the
+leaves up to three times: at 85, the ten million rows above took 21 s, and returned 186 MB.
 
 ## Who waits for whom
 `get`, `scan`, `tables`, `stats`, `check` and a dry run are reads. Any other command, or step of a
@@ -135,18 +168,22 @@ is only tested.
   the report is printed rightly, are only tested.
 
 **Repacking**
-- A step packs no more pages than its limit, and moves pages as a step of a shrink does, with the
-  same limit. Packing adds nothing to the count of pages that the file is cut to. That the file
+- A step surveys, packs or spreads no more pages than its limit, and moves no more than that.
+  Neither packing nor spreading adds to the count of pages that the file is cut to. That the file
   is never longer on the way, and that `freed` is true, are only tested.
-- The rows or children that are picked to fill a page fit in it, and one more wouldn't. Filling each
-  leaf in turn, as the dry run counts them, takes no more leaves than any other way to divide the
-  rows. That a repack ends in those leaves, with the fewest branches, is only tested.
+- A leaf's share is the fill's percentage of its room, rounded down. Counting the rows or children
+  that fit in a given room gives as many as do, and no more. Filling each leaf in turn, as the dry
+  run counts them, takes no more leaves than any other way to divide the rows within the share. That
+  a repack ends in those leaves, with the fewest branches, is only tested.
+- Given what each table needs, one with leaves over the share is picked for spreading just when the
+  pages that are still spare cover that. The tables are never promised more pages than they have and
+  the file has free. That their needs are worked out rightly is only tested.
 - Given how many pages of data would be left, the dry run finds the shortest file that has them. It
   never opens the store as a change. That its answer is what a repack gives is only tested.
-- A repack's place in a table moves on with every page, whatever the table has become, and skips no
-  keys until a range has used up its allowance. It only finishes with free pages left if the file is
-  no shorter than after the step before. That the allowance is enough, and that a repack ends, are
-  only tested.
+- A repack's place in a table moves on with every page that's done, whatever the table has become,
+  and skips no keys until a range has used up its allowance. It only finishes with free pages left
+  if the file is no shorter than after the step before. That the allowance is enough, and that a
+  repack ends, are only tested.
 
 **The journal**
 - No byte of a committed page is overwritten until that page has been read from the file, added to
@@ -192,7 +229,8 @@ is only tested.
   operation, and again during recovery. A script also kills the real program as it shrinks and
   as it repacks.
 - A repack leaves generated trees of any shape in the fewest pages, whatever its limit, and a second
-  changes no byte. A step reads only a few pages where there's nothing to pack.
+  changes no byte. At lower fills it gives each leaf its share if the file has the room, and always
+  gives what its dry run said. A step reads only a few pages where there's nothing to pack.
 - After the map loses a write, each change is refused or else keeps every row.
 - After a table's page loses a write, changes to that table don't harm another's rows. Reads of the
   damaged table may still be wrong: see NOTES.md.
@@ -211,7 +249,8 @@ From the bottom up, in src/:
   hands out free pages.
 - `pager` caches, adds and moves pages, and tells the map who points to each.
 - `values`, `node`, `tree` and `tables` store the rows.
-- `shrink` takes a step. So does `repack`, in which `packing` fills one page and `sweep` says which
-  is next. `forecast` is the dry run.
+- `shrink` takes a step. So does `repack`, in which `packing` fills or spreads one page and `sweep`
+  says which is next. `survey` works out the pages that a table would take, and `plan` picks the
+  tables to spread. `forecast` is the dry run, which uses those two as well.
 - `audit` is the `check` command, which the pager also runs when in doubt.
 - `options`, `row_text` and `main` are the command line.

@@ -42,7 +42,7 @@ pub data Shrink {
 pub data Repack {
   pages: PositiveSize = default_pages,  // the most pages to pack in a step, and the most to move
   pause: Duration = default_pause,      // how long other commands get between steps
-  fill: FillPercent = 100,              // how full to make each leaf
+  fill: FillPercent = 100,              // how full to make each leaf, from 50 to 100
   dry_run: Bool,                        // say what it would return, and change nothing
 }
 
