@@ -25,8 +25,8 @@
 10. A repack never makes the file longer, even for a moment, and needs no disk but one step's
     journal.
 11. If nothing else changes the store, a repack leaves no page free, and at a fill of 100 each of
-    its tables is in the fewest pages that can hold its rows. At any fill, it gives exactly the pages
-    and bytes that a dry run with that fill said, and a second repack with it changes no byte.
+    its tables is in the fewest pages that can hold its rows. At any fill, it gives exactly the
+    pages and bytes that a dry run with that fill said, and a second repack with it changes no byte.
 12. Changes that keep coming never keep a repack going for good.
 
 ## Other rules
