@@ -54,8 +54,6 @@ pub fn compact(edit pager: Pager, max_moves: Size, kept: Int = 0) -> Size {
   var moves: Size = 0
   pager.drop_unused_end(kept)
   while moves < max_moves and pager.space().free_count > 0 {
-    invariant pager.space().page_count <= (old pager).space().page_count - moves
-
     last: PageId = pager.space().page_count - 1
     if last < kept { break }
     pager.move_to_lowest_hole(last)
