@@ -160,30 +160,36 @@ is only tested.
   new place and not to the old, and the map names that owner. That the entries of the pages below it
   follow is only tested.
 - Repairing a page changes each pointer to the moved page, and no other pointer, key or byte of a
-  value. That the program knows of every pointer that a page can hold is only tested.
+  value. That a move changes its owner in no other way, and that the program knows of every pointer
+  that a page can hold, are only tested.
 - A step makes no more moves than its limit, counts them truly, and drops a page for each. It stops
   short of the limit only when the count of free pages is 0, and `--all` only succeeds after a step
   that reports 0.
 - A cut counts the bytes that the file really lost. That this count reaches the report, and that
   the report is printed rightly, are only tested.
 
-**Repacking**
-- A step surveys, packs or spreads no more pages than its limit, and moves no more than that.
-  Neither packing nor spreading adds to the count of pages that the file is cut to. That the file
+**Repacking.** These are about a repack's parts. That it gives each part the right sizes and keys,
+and acts on the answers, is only tested. It goes wrong if the store is replaced, as it runs, by one
+with another page size: see REVIEWS.md.
+- A step takes up no more pages than its limit, to read, pack or spread them, and moves no more than
+  that. The neighbors and branches that change along with a page aren't counted.
+- Neither packing nor spreading adds to the count of pages that the file is cut to. That the file
   is never longer on the way, and that `freed` is true, are only tested.
-- A leaf's share is the fill's percentage of its room, rounded down. Counting the rows or children
-  that fit in a given room gives as many as do, and no more. Filling each leaf in turn, as the dry
-  run counts them, takes no more leaves than any other way to divide the rows within the share. That
-  a repack ends in those leaves, with the fewest branches, is only tested.
-- Given what each table needs, one with leaves over the share is picked for spreading just when the
-  pages that are still spare cover that. The tables are never promised more pages than they have and
-  the file has free. That their needs are worked out rightly is only tested.
-- Given how many pages of data would be left, the dry run finds the shortest file that has them. It
-  never opens the store as a change. That its answer is what a repack gives is only tested.
-- A repack's place in a table moves on with every page that's done, whatever the table has become,
-  and skips no keys until a range has used up its allowance. It only finishes with free pages left
-  if the file is no shorter than after the step before. That the allowance is enough, and that a
-  repack ends, are only tested.
+- A leaf's share is the fill's percentage of its room, rounded down. The count of rows or children
+  that fit in a page is exact. No way to divide the rows within the share takes fewer leaves than
+  filling each in turn. That a repack ends in those leaves, with the fewest branches, is only
+  tested.
+- A table is picked for spreading if, and only if, the spare pages cover what it needs. The tables
+  are never promised more pages than they have and the file has free. That their needs are worked
+  out rightly, and that a table that's picked does get spread, are only tested.
+- Given how many pages of data would be left, the dry run finds the shortest file that has them.
+  That its answer is what a repack gives is only tested. It never opens the store as a change,
+  though like any read it undoes one that was killed.
+- So that new rows can't keep a repack going, each range of keys has an allowance of pages. Every
+  page that's done counts against it, and the range isn't cut short as too long until it's used up.
+  That a repack left to itself reaches every page, and that it always ends, are only tested.
+  Spreading can also stop early, if other commands take the free pages.
+- A repack only finishes with free pages left if the file is no shorter than after the step before.
 
 **The journal**
 - No byte of a committed page is overwritten until that page has been read from the file, added to
