@@ -652,6 +652,36 @@ test "other commands go on between the steps of a repack, and may drop its table
   })
 }
 
+// Makes a store that has lost the first half of its rows. Each takes a quarter of a page of 1024.
+fn make_half_empty(store: Str, page_size: Int) {
+  rows = List.filled_by(60, key => "{key}\t{key.zero_pad(240)}\n").join("")
+  for command in ["init --page-size {page_size}", "create t", "load t", "delete-range t 0 29"] {
+    expect run_command("{store} {command}", input: rows).exit_code == 0
+  }
+}
+
+test "a repack stops if its store is replaced by one with another page size" with scenarios {
+  scenarios.run(main, autostart: false, () => {
+    make_half_empty("db", 256)
+    make_half_empty("new", each(128, 1024))
+    replacement = read_file_bytes("new/data") else panic("the data file is missing")
+    repacking = start_command("db repack --fill {each(70, 100)} --pages 20 --pause 2s")
+    scenarios.wait(1s)
+    if each(false, true) {
+      io.rename("db", "old")
+      io.rename("new", "db")
+    } else {
+      io.open_to_write("db/data").write_at(0, replacement)
+      io.open_to_write("db/data").resize(replacement.size)
+    }
+
+    exit_code = repacking.wait_for_exit(1m)
+    expect ebb("check") == "ok\n" and data_bytes() == replacement
+    expect (exit_code, repacking.stderr())
+      == (1, "ebb: db: the store was replaced by one with another page size\n")
+  })
+}
+
 test "a repack that meets a damaged page keeps the steps that it has made" with scenarios {
   with_thin_leaves(() => {
     (good, bad) = (26.zero_pad(30), "x".repeat(30))
