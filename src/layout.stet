@@ -33,6 +33,11 @@ pub fn leaf_share(page_size: PageSize, fill: FillPercent) -> Size {
   capacity(page_size) * fill / 100
 }
 
+// With less, a leaf's share might not hold even one row. With more, it wouldn't fit in its page.
+pub spec fn is_share_for(page_size: PageSize, share: Size) -> Bool {
+  capacity(page_size) / 2 <= share <= capacity(page_size)
+}
+
 pub fn entries_per_map_page(page_size: PageSize) -> Size { capacity(page_size) / 4 }
 
 pub fn is_map_page(page_size: PageSize, id: PageId) -> Bool {

@@ -26,6 +26,8 @@ data Boundary { depth: Size, position: Size, separator: Int }
 // Fills the node that has this key from the next on its level. A leaf is filled up to `share`
 // bytes, and keeps its rows if it has more.
 pub fn pack_page(edit pager: Pager, root: PageId, level: Size, key: Int, share: Size) -> Next {
+  proved require layout.is_share_for(pager.page_size, share)
+
   claim pager.space().page_count == (old pager).space().page_count
 
   turns = turns_to(edit pager, root, level, key)
@@ -60,6 +62,8 @@ pub fn pack_page(edit pager: Pager, root: PageId, level: Size, key: Int, share: 
 // the next leaf, or else to a new one. Returns none, and changes nothing, if too few pages are
 // free.
 pub fn spread_leaf(edit pager: Pager, root: PageId, key: Int, share: Size) -> Next? {
+  proved require layout.is_share_for(pager.page_size, share)
+
   claim pager.space().page_count == (old pager).space().page_count
 
   route = tree.route_to(edit pager, root, key)

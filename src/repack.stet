@@ -161,6 +161,8 @@ fn Job.packing_step(edit self, store: Path, max_pages: Size, cache_bytes: Size) 
 
 // Returns how many pages it freed, which is negative if spreading took more.
 fn pack(edit pager: Pager, edit sweeps: List<Sweep>, share: Size, max_pages: Size) -> Int {
+  proved require layout.is_share_for(pager.page_size, share)
+
   claim packing.pack_page.calls.size <= max_pages and visit.calls.size <= max_pages
   claim pager.space().page_count == (old pager).space().page_count
 
@@ -190,6 +192,8 @@ fn pack(edit pager: Pager, edit sweeps: List<Sweep>, share: Size, max_pages: Siz
 
 // Packs or spreads the page that the sweep has come to. Returns none if too few pages are free.
 fn visit(edit pager: Pager, root: PageId, sweep: Sweep, share: Size) -> Next? {
+  proved require layout.is_share_for(pager.page_size, share)
+
   claim packing.pack_page.calls.size <= 1
   claim pager.space().page_count == (old pager).space().page_count
 

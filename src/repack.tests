@@ -375,6 +375,51 @@ test "repacks with different fills, in any order of steps, keep the rows and add
   expect contents().rows == rows
 }
 
+// Makes a store of any page size, whose rows have all sizes and leave it holes and room to spare.
+fn create_any_store(edit rng: random.Rng) -> Int {
+  page_size = layout.PageSize.of(128 << rng.below(4)) else panic("it's a power of two")
+  data_file.create("db", page_size)
+  changing(
+    "db",
+    (edit pager) => for name in table_names[rng.below(3)..] {
+      tables.create(edit pager, name)
+      root = tables.root_to_change(edit pager, name)
+      for key in 0..rng.below(80) {
+        tree.put(edit pager, root, key, List.filled(rng.below(page_size * 2 / 3), 'x'))
+      }
+
+      for _ in 0..rng.below(10) {
+        first = rng.below(80)
+        _ = tree.delete(edit pager, root, tree.KeyRange { first, last: first + rng.below(10) })
+      }
+    },
+  )
+
+  page_size
+}
+
+test "no step of a repack or a shrink damages a store that has been swapped in" (seed: u64) {
+  var rng = random.new(seed)
+  first_page_size = create_any_store(edit rng)
+  var job = begin(fill: each(100, 50 + rng.below(50)))
+  while not job.is_finished and rng.below(4) > 0 { _ = job.step("db", 1 + rng.below(30)) }
+  if job.is_finished { return }
+
+  io.rename("db", "old")
+  page_size = create_any_store(edit rng)
+  (rows, as_it_came) = (contents().rows, io.read("db/data"))
+  var is_refused = false
+  while not job.is_finished and not is_refused {
+    _ = job.step("db", 1 + rng.below(30)) catch _ { is_refused = true }
+    expect contents().rows == rows
+  }
+
+  expect is_refused == (page_size != first_page_size)
+  expect not is_refused or io.read("db/data") == as_it_came
+  _ = shrink.step("db", rng.below(30))
+  expect contents().rows == rows
+}
+
 // Runs a repack on a disk that has room for only a small journal.
 fn run_on_full_disk(fill: FillPercent) {
   Fs.max_file_size = file_size()
