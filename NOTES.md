@@ -28,6 +28,7 @@
     its tables is in the fewest pages that can hold its rows. At any fill, it gives exactly the
     pages and bytes that a dry run with that fill said, and a second repack with it changes no byte.
 12. Changes that keep coming never keep a repack going for good.
+13. A repack or a shrink never damages a store, even one that's swapped in between its steps.
 
 ## Other rules
 - A row is a signed 64-bit key and a value of any bytes. There are no text keys or columns.
@@ -57,6 +58,9 @@
   isn't spread, and the repack still succeeds.
 - `freed` is negative, for a step or in all, if spreading took more pages than packing gave. A dry
   run then gives more pages "when packed" than the table has.
+- A shrink goes on with any store that's swapped in, and so does a repack if the page size is the
+  same. It may then leave some of that store unpacked. Like any command, even a repack that stops
+  first undoes a killed change that it finds there.
 - A repack saves no place. Run again, it reads through what's packed already.
 - The bytes returned are how much shorter the file became, so they include pages of the map that are
   no longer needed.

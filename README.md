@@ -84,6 +84,8 @@ after the last key don't do that.
   its steps stay made, and running it again finishes the job.
 - Other commands run between its steps, and may even drop the table. It ends though rows keep
   arriving. Those, and old rows beside them, may be left unpacked.
+- If the store is replaced between two steps by one with another page size, the repack fails and
+  leaves the new one as it was.
 
 In one trial, ten million rows (1.1 GB) took 6 s to load. With 30% of them deleted at random, a dry
 run took 1 s, and a repack returned 337 MB in 11 s, with 35 MB of memory.
@@ -169,8 +171,9 @@ is only tested.
   the report is printed rightly, are only tested.
 
 **Repacking.** These are about a repack's parts. That it gives each part the right sizes and keys,
-and acts on the answers, is only tested. It goes wrong if the store is replaced, as it runs, by one
-with another page size: see REVIEWS.md.
+and acts on the answers, is only tested.
+- Even if the store is replaced, a leaf is only packed or spread to a share that's from half to all
+  of its own page's room, and only surveyed if the page size is the one that the repack began with.
 - A step takes up no more pages than its limit, to read, pack or spread them, and moves no more than
   that. The neighbors and branches that change along with a page aren't counted.
 - Neither packing nor spreading adds to the count of pages that the file is cut to. That the file
@@ -240,7 +243,8 @@ with another page size: see REVIEWS.md.
 - After the map loses a write, each change is refused or else keeps every row.
 - After a table's page loses a write, changes to that table don't harm another's rows. Reads of the
   damaged table may still be wrong: see NOTES.md.
-- A command changes one store in full, though its folder is renamed as it runs.
+- A command changes one store in full, though its folder is renamed as it runs. A store that's
+  swapped in between the steps of a repack or a shrink stays sound, with the same rows.
 - Commands that run at the same time act as if they took turns.
 - Who waits for whom, on generated reads in simulated time, and with real pipes and signals.
 - A damaged page causes no panic and no endless loop.

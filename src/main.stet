@@ -16,7 +16,7 @@ import ./options { Command, Options, Repack, Scan, Shrink }
 import ./page { Damaged }
 import ./pager { changing, reading }
 import ./pointer_map { StoreFull }
-import ./repack
+import ./repack { StoreReplaced }
 import ./row_text { InvalidLine, TextRow, UnfinishedLine }
 import ./shrink
 import ./tables { TableError }
@@ -256,6 +256,8 @@ fn main() -> u8 {
     message: Text = match failure {
       io.Error(e) => e.unquoted()
       OpenError(e) => "{given.store.text()}: {e.message}"
+      StoreReplaced(_) =>
+        "{given.store.text()}: the store was replaced by one with another page size"
       Damaged(e) => "the store is damaged: page {e.page} {e.problem}"
       StoreFull(_) => "the store has as many pages as it can number"
       TableError(:missing(name)) => "there's no table named {name}"

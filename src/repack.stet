@@ -2,7 +2,7 @@
 //
 // Below a fill of 100, it also spreads the leaves that are over their share, which takes pages. The
 // file may not grow, so it surveys the tables first, and then spreads with what packing has freed.
-import ./layout { FillPercent, PageId }
+import ./layout { FillPercent, PageId, PageSize }
 import ./node
 import ./packing { Next }
 import ./pager { Pager, changing, default_cache_bytes }
@@ -12,6 +12,9 @@ import ./survey { Survey }
 import ./sweep { Sweep }
 import ./tables
 import ./tree
+
+// The store has another page size than when the repack began.
+pub data StoreReplaced {}
 
 pub data Report { pages_freed: Int, shrinking: shrink.Report }
 
@@ -27,8 +30,9 @@ pub fn Report.is_empty(self) -> Bool {
 }
 
 // What a repack has left to do. None of it is saved, and it names no page, so other commands may
-// change anything between two steps.
+// change anything between two steps. Even the store may be replaced, if the page size is the same.
 pub type Job {
+  page_size: PageSize,
   share: Size,                           // How many bytes of rows a leaf gets.
   sweeps: List<Sweep>,                   // The next is last.
   to_survey: List<Sweep>,                // The same sweeps, until they've been over the leaves.
@@ -37,13 +41,15 @@ pub type Job {
   page_count_once_packed: Size? = none,  // After the last step, if that left nothing to pack.
   pub readonly is_finished: Bool = false,
 }
+  claim layout.is_share_for(@page_size, @share)
 
 // Begins a repack of every table, or of just the one that's named.
 pub fn Job.new(pager: Pager, only: Str?, fill: FillPercent) -> Job {
   sweeps = tables.roots(pager, only).reversed().map(((name, root)) => Sweep(pager, name, root))
   to_survey: List<Sweep> = if fill < 100 { sweeps } else { [] }
   surveys = to_survey.map(_ => Survey(pager.page_size, fill))
-  Job { share: layout.leaf_share(pager.page_size, fill), sweeps, to_survey, surveys }
+  share = layout.leaf_share(pager.page_size, fill)
+  Job { page_size: pager.page_size, share, sweeps, to_survey, surveys }
 }
 
 // Takes one step, which is one transaction. If it fails, the job can't go on.
@@ -69,13 +75,19 @@ pub fn Job.step(
   }
 }
 
+fn Job.check_page_size(self, pager: Pager) {
+  if pager.page_size != @page_size { fail StoreReplaced {} }
+}
+
 // This changes no page. But like any change, it finishes a cut that was killed.
 fn Job.survey_step(edit self, store: Path, max_pages: Size, cache_bytes: Size) -> Report {
   claim survey_leaf.calls.size <= max_pages
+  claim before survey_leaf(surveyed, _, _, _) { surveyed.page_size == old @page_size }
   claim Pager.change never called and Pager.add never called and Pager.remove never called
 
   var free_pages: Size = 0
   bytes_returned = changing(store, cache_bytes, (edit pager) => {
+    @check_page_size(pager)
     roots = roots_for(edit pager, @to_survey, max_pages)
     for _ in 0..max_pages {
       at = @to_survey.size - 1
@@ -142,6 +154,7 @@ fn Job.packing_step(edit self, store: Path, max_pages: Size, cache_bytes: Size) 
 
   var pages_freed = 0, pages_moved = 0, free_pages: Size = 0, page_count: Size = 0
   bytes_returned = changing(store, cache_bytes, (edit pager) => {
+    @check_page_size(pager)
     pages_freed = pack(edit pager, edit @sweeps, @share, max_pages)
     pages_moved = shrink.compact(edit pager, max_pages, if @sweeps.is_empty() { 0 } else { @kept })
     free_pages = pager.space().free_count
