@@ -1,5 +1,6 @@
 // These tests run readers and changes as tasks, in simulated time.
 import io
+import random
 import system { FakeDisk }
 import tasks
 import ./data_file { DataFile }
@@ -131,6 +132,47 @@ test "commands go in the order that they came, and reads go together" (are_chang
       } else {
         starts[later] - starts[earlier] >= 500ms
       }
+    }
+  }
+}
+
+// Returns when the command's turn began and ended.
+fn take_turn(is_change: Bool, time: Duration) -> (MonotonicTime, MonotonicTime) {
+  _file = if is_change { DataFile.open_to_change("db") } else { DataFile.open_to_read("db") }
+  start = Clock.monotonic()
+  sleep(time)
+  (start, Clock.monotonic())
+}
+
+test "any queue keeps its order, and clears in little more than its commands' own time" (
+  seed: u64,
+) {
+  var rng = random.new(seed)
+  data_file.create("db", 128)
+  percent_changes = rng.choice([10, 50, 100]) else panic("there's a choice")
+  are_changes =
+    List.filled_by(1 + rng.below(150), at => at == 0 or rng.below(100) < percent_changes)
+
+  // They come in bursts, and some wait for long enough to slow down.
+  var time = 0s
+  arrivals = are_changes.map(_ => {
+    time += if rng.below(30) == 0 { 10ms * rng.below(50) } else { 1ms }
+    time
+  })
+
+  (held_for, each_takes) = (time + 1ms * rng.below(1500), 1ms * (1 + rng.below(5)))
+  ((_, released), turns) = tasks.all(
+    () => take_turn(true, held_for),
+    () => tasks.map_index(are_changes.size, at => {
+      sleep(arrivals[at])
+      take_turn(are_changes[at], each_takes)
+    }),
+  )
+
+  for later, (start, end) in turns {
+    expect end - released < 100ms + (each_takes + 2ms) * (later + 1)
+    for earlier in 0..later {
+      expect start >= turns[earlier].1 or not (are_changes[earlier] or are_changes[later])
     }
   }
 }

@@ -8,14 +8,15 @@ now() { echo $(($(date +%s%N) / 1000000)); }
 # Each of these becomes the command that has this number in the queue, so run it in a subshell. The
 # time limit ends a jam, which would swamp the machine.
 ebb() { exec timeout 100 "$PROGRAM" db "$@"; }
-puts() { ebb put events "$1" "$store"; }
+puts() { ebb put events "$1" cat; }
+gets() { ebb get events 0; }
+both() { if [ $(($1 % 2)) = 0 ]; then puts "$1"; else gets; fi; }
 
 # Runs the commands in turn, and then as a queue behind `flock $2`.
 compare() {
-  store=$1
   "$PROGRAM" db init
   "$PROGRAM" db create events
-  "$PROGRAM" db put events 0 "$store"
+  "$PROGRAM" db put events 0 dog
   cp db/data empty
 
   start=$(now)
@@ -41,3 +42,5 @@ compare() {
 }
 
 compare puts --shared
+compare both --exclusive
+compare gets --exclusive
