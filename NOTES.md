@@ -18,7 +18,7 @@
    moved and the bytes returned is true.
 5. Once shrinking finishes, no free page remains.
 6. After every command, the pointer map matches the real pointers exactly.
-7. Commands that run at the same time act as if they took turns.
+7. Commands that run at the same time act as if they took turns, and each gets its turn.
 8. A load never saves a value from a line that has no end.
 9. Reads that keep coming never keep a change out for good, and a waiting change never makes reads
    hang that would have finished without it.
@@ -29,6 +29,7 @@
     pages and bytes that a dry run with that fill said, and a second repack with it changes no byte.
 12. Changes that keep coming never keep a repack going for good.
 13. A repack or a shrink never damages a store, even one that's swapped in between its steps.
+14. A queue, even of 2,000, clears in at most a few times what its commands take one after another.
 
 ## Other rules
 - A row is a signed 64-bit key and a value of any bytes. There are no text keys or columns.
@@ -96,10 +97,13 @@
   seconds of that, other reads don't wait for even a change that has only just come. But if changes
   keep being killed within a second and started again, a scan that never stalls for that long has
   each read that it feeds wait for one of them.
-- Turns rest on the machine's monotonic clock, and on `fcntl` locks on STORE/data. A command that
-  has another clock (in a time namespace) or is from an earlier version of ebb doesn't keep to the
-  order, though it's still kept apart from changes. Another program's `fcntl` lock on all of
-  STORE/data holds changes up, and if it's a write lock, commands fail.
+- Commands that come at the same moment go in any order. The further back a command is, the less
+  often it looks for its turn, so it may be up to a second late if those ahead go all at once. In
+  that second, one that has just come can pass one that's over 1,024 places back.
+- Turns rest on the machine's monotonic clock, and on `fcntl` locks on STORE and STORE/data. A
+  command that has another clock (in a time namespace) or is from an earlier version of ebb doesn't
+  keep to the order, though it's still kept apart from changes. Another program's `fcntl` lock on
+  all of STORE/data holds changes up, and if it's a write lock, commands fail.
 - A command, or a step of one, keeps to the folder that it opened, even if that's renamed while it
   runs or waits. STORE may be a link, but STORE/data may not.
 - A table's name can't be empty or have ASCII control characters.

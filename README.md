@@ -129,6 +129,9 @@ right to write unless there's a killed change to undo.
 
 - **Commands go in the order that they came.** A change waits for the reads and changes before it,
   and a read waits for the changes before it. So reads get in between one step and the next.
+- **A long queue clears nearly as fast as its commands would run one after another.** In one trial
+  on four cores, 2,000 puts took 3 s in turn, and 4 s as a queue behind a backup. Waiting still
+  costs something: those 2,000 kept most of a core busy.
 - **While a read is stalled, others may pass a waiting change.** A scan stalls if its output isn't
   taken, as under a pager or when it feeds `get`s that are waiting. Once it has been stalled and the
   change has waited for a second, reads go ahead for as long as that scan lasts. The change then
@@ -247,6 +250,7 @@ and acts on the answers, is only tested.
   swapped in between the steps of a repack or a shrink stays sound, with the same rows.
 - Commands that run at the same time act as if they took turns.
 - Who waits for whom, on generated reads in simulated time, and with real pipes and signals.
+- A queue keeps its order and clears soon, on generated queues and with 2,000 real commands.
 - A damaged page causes no panic and no endless loop.
 - A store that the first version saved can still be read and shrunk.
 

@@ -257,6 +257,27 @@ test "a scan that has to hurry prints what any other would, up to a damaged page
   })
 }
 
+test "a command that's suspended as it waits holds nobody up, and then has its place again"
+    with scenarios {
+  with_store(() => {
+    first_read = data_file.DataFile.open_to_read("db")
+    early = start_command("db put pets 1 early")
+    scenarios.wait(100ms)
+    early.signal(:stop)
+    _ = take first_read
+    expect start_command("db put pets 2 cat").wait_for_exit(2100ms) == 0
+
+    second_read = data_file.DataFile.open_to_read("db")
+    late = start_command("db put pets 1 late")
+    scenarios.wait(100ms)
+    early.signal(:cont)
+    scenarios.wait(100ms)
+    _ = take second_read
+    expect late.wait_for_exit(1s) == 0 and early.exit_code() == 0
+    expect ebb("get pets 1") == "late\n"
+  })
+}
+
 test "of two inits at the same time, one makes the store" with scenarios {
   scenarios.run(main, autostart: false, () => {
     check_concurrent("db init", "db init --page-size 128", reads: ["db stats"])

@@ -144,6 +144,14 @@ fn take_turn(is_change: Bool, time: Duration) -> (MonotonicTime, MonotonicTime) 
   (start, Clock.monotonic())
 }
 
+fn expect_in_order(are_changes: [Bool], turns: [(MonotonicTime, MonotonicTime)]) {
+  for later, (start, _) in turns {
+    for earlier in 0..later {
+      expect start >= turns[earlier].1 or not (are_changes[earlier] or are_changes[later])
+    }
+  }
+}
+
 test "any queue keeps its order, and clears in little more than its commands' own time" (
   seed: u64,
 ) {
@@ -169,12 +177,41 @@ test "any queue keeps its order, and clears in little more than its commands' ow
     }),
   )
 
-  for later, (start, end) in turns {
-    expect end - released < 100ms + (each_takes + 2ms) * (later + 1)
-    for earlier in 0..later {
-      expect start >= turns[earlier].1 or not (are_changes[earlier] or are_changes[later])
-    }
+  expect_in_order(are_changes, turns)
+  for at, (_, end) in turns {
+    expect end - released < 100ms + (each_takes + 2ms) * (at + 1)
   }
+}
+
+// Makes the line longer by that many places, as commands do that come and are then suspended.
+fn add_places(count: Int) -> io.Folder {
+  folder = io.Folder.open_to_read("db")
+  mark_number(folder, next_number(folder) + count - 1, :shared)
+  folder
+}
+
+test "commands that are far back keep their order, though all those ahead go at once" (
+  are_changes: Commands,
+) {
+  data_file.create("db", 128)
+  released = each(3s, 3150ms, 3300ms)
+  (_, turns) = tasks.all(
+    () => tasks.each_index(4, at => {
+      sleep(10ms * at)
+      if at < 3 {
+        _ = take_turn(at != 2, if at == 0 { released } else { 0s })
+      } else {
+        _places = add_places(2 * far_back)
+        sleep(1m)
+      }
+    }),
+    () => tasks.map_index(are_changes.size, at => {
+      sleep(100ms + 130ms * at)
+      take_turn(are_changes[at], 5ms)
+    }),
+  )
+
+  expect_in_order(are_changes, turns)
 }
 
 test "a read doesn't pass a change for a long read that keeps going" {
