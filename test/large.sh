@@ -29,3 +29,14 @@ test $((after * 100)) -le $(($(wc -c < fresh/data) * 101))
 "$PROGRAM" db create copy
 "$PROGRAM" db scan events | "$PROGRAM" db load copy > /dev/null
 "$PROGRAM" db scan copy | cmp - kept
+
+# It can feed deletes too, which have to wait for it.
+"$PROGRAM" db create thirds
+awk 'BEGIN { for (key = 1; key <= 1000000; key++) printf "%d\tevent %d\n", key, key }' > rows
+"$PROGRAM" db load thirds < rows > /dev/null
+timeout 60 "$PROGRAM" db scan thirds | tee printed | awk '$1 % 3 == 0 { print $1 }' |
+  xargs "$PROGRAM" db delete thirds > deleted
+cmp printed rows
+test "$(awk '{ sum += $2 } END { print sum }' deleted)" = 333333
+awk '$1 % 3 != 0' rows > kept
+"$PROGRAM" db scan thirds | cmp - kept
