@@ -26,6 +26,11 @@ pub type Pager {
 
 // Runs `work` on the store as it was last committed.
 pub fn reading<R: Owned, E>(folder: Path, work: fn(Pager) -> R fails E) -> R {
+  // Whoever is at the other end of a pipe may be waiting for the store.
+  claim never uses Console
+  claim never uses Stdout
+  claim never uses Stdin
+
   work(Pager.new(DataFile.open_to_read(folder), default_cache_bytes))
 }
 
@@ -35,6 +40,10 @@ pub fn changing<E>(
   cache_bytes: Size = default_cache_bytes,
   work: fn(edit Pager) fails E,
 ) -> ignorable Size {
+  claim never uses Console
+  claim never uses Stdout
+  claim never uses Stdin
+
   var pager = Pager.open_to_change(folder, cache_bytes)
   {
     work(edit pager)
