@@ -18,7 +18,8 @@
    moved and the bytes returned is true.
 5. Once shrinking finishes, no free page remains.
 6. After every command, the pointer map matches the real pointers exactly.
-7. Commands that run at the same time act as if they took turns, and each gets its turn.
+7. Commands that run at the same time act as if they took turns, and each gets its turn, even if a
+   scan feeds it.
 8. A load never saves a value from a line that has no end.
 9. Reads that keep coming never keep a change out for good, and a waiting change never makes reads
    hang that would have finished without it.
@@ -92,7 +93,10 @@
 - `load` holds all of its input in memory before it locks the store. One bad line refuses it all,
   and the first such line is the one reported. A key's last line wins.
 - A command waits its turn with no time limit, and says so on standard error after 10 s. So a `scan`
-  whose output isn't being read holds up changes.
+  holds up changes while it's suspended, or while its output is taken slowly but steadily, at 8 KB
+  a second or more.
+- A scan that has begun to set rows aside reads all of the rest, even if its output is taken again
+  or the change is killed. It doesn't make way for another program that waits for `flock STORE`.
 - A read has stalled if it goes a second without reading a few pages, whatever the reason. After three
   seconds of that, other reads don't wait for even a change that has only just come. But if changes
   keep being killed within a second and started again, a scan that never stalls for that long has

@@ -132,10 +132,14 @@ right to write unless there's a killed change to undo.
 - **A long queue clears nearly as fast as its commands would run one after another.** In one trial
   on four cores, 2,000 puts took 3 s in turn, and 4 s as a queue behind a backup. Waiting still
   costs something: those 2,000 kept most of a core busy.
-- **While a read is stalled, others may pass a waiting change.** A scan stalls if its output isn't
-  taken, as under a pager or when it feeds `get`s that are waiting. Once it has been stalled and the
-  change has waited for a second, reads go ahead for as long as that scan lasts. The change then
-  waits for those too.
+- **A scan whose output isn't being taken makes way for a change,** so it can feed `delete`s or sit
+  under a pager. Once it has been stalled for a second and a change is waiting, it reads the rest of
+  its rows into memory and lets go of the store. It still prints them all, as they were when it got
+  its turn. **That takes about as much memory as it has left to print:** 21 MB for a million short
+  rows, and a gigabyte for a gigabyte. Otherwise a scan needs a few MB and its longest row.
+- **While a read is stalled, others may pass a waiting change.** That matters most if it's
+  suspended, and can't make way. Once it has been stalled and the change has waited for a second,
+  reads go ahead for as long as it has the store. The change then waits for those too.
 - **That can't go on for good.** If a scan that passed stalls too, and outlasts those that it passed
   for, the scans that pass next hold all of their rows in memory. They print once they've let go of
   the store, so they can't stall in it.
@@ -215,6 +219,8 @@ and acts on the answers, is only tested.
 - Given what a read sees of the other commands, it waits just when a change is ahead of it and no
   read has stalled. One that passes a change may only stall if a read that's in turn has. That it
   sees them rightly, and that everyone gets a turn in the end, are only tested.
+- No transaction reads standard input or writes standard output itself. A scan hands its rows to
+  another task, and that it stops waiting for that task in time is only tested.
 
 **Loading**
 - A line with no line feed at its end is never read as a row, and no other line is called cut short.
@@ -250,6 +256,7 @@ and acts on the answers, is only tested.
   swapped in between the steps of a repack or a shrink stays sound, with the same rows.
 - Commands that run at the same time act as if they took turns.
 - Who waits for whom, on generated reads in simulated time, and with real pipes and signals.
+- A stalled scan lets a change in and still prints every row, and otherwise sets no rows aside.
 - A queue keeps its order and clears soon, on generated queues and with 2,000 real commands.
 - A damaged page causes no panic and no endless loop.
 - A store that the first version saved can still be read and shrunk.
@@ -267,4 +274,4 @@ From the bottom up, in src/:
   says which is next. `survey` works out the pages that a table would take, and `plan` picks the
   tables to spread. `forecast` is the dry run, which uses those two as well.
 - `audit` is the `check` command, which the pager also runs when in doubt.
-- `options`, `row_text` and `main` are the command line.
+- `options`, `row_text` and `main` are the command line, and `spool` prints a scan's rows.

@@ -19,6 +19,7 @@ import ./pointer_map { StoreFull }
 import ./repack { StoreReplaced }
 import ./row_text { InvalidLine, TextRow, UnfinishedLine }
 import ./shrink
+import ./spool
 import ./tables { TableError }
 import ./tree { KeyRange }
 
@@ -26,7 +27,7 @@ import ./tree { KeyRange }
 claim never uses data_file.DataFile.skip_journal_for except [pager.Pager.add]
 
 // Only a read may use a root that the map hasn't confirmed.
-claim never uses tables.root_of except [get, print_rows]
+claim never uses tables.root_of except [get, scan]
 claim never uses tables.roots except [tables.names, forecast.of, repack.Job.new]
 
 // Only these functions write in place or cut a file, so no command can go around the journal.
@@ -122,35 +123,15 @@ fn load(store: Path, name: Str) {
 
 fn scan(store: Path, name: Str, bounds: Scan) {
   range = KeyRange { first: bounds.from else Int.min_value(), last: bounds.to else Int.max_value() }
-  var unprinted = List<u8>()
-  io.with_stdout(add => {
-    print_rows(store, name, range, edit unprinted, add) catch failure {
-      add(unprinted)  // The rows before a damaged page are still good.
-      fail failure
-    }
-
-    add(unprinted)
-  })
-}
-
-// If the read mustn't stall, this leaves the rows in `unprinted` until it has ended.
-fn print_rows(
-  store: Path,
-  name: Str,
-  range: KeyRange,
-  edit unprinted: List<u8>,
-  add: fn([u8]) fails io.Error,
-) {
-  reading(store, pager => {
+  var line = List<u8>()
+  spool.printing((edit output) => reading(store, pager => {
     tree.scan(pager, tables.root_of(pager, name), range, (key, value) => {
-      row_text.put_row(edit unprinted, key, value)
-      unprinted.push('\n')
-      if pager.may_stall() {
-        add(unprinted)
-        unprinted.clear()
-      }
+      line.clear()
+      row_text.put_row(edit line, key, value)
+      line.push('\n')
+      output.add(line, pager.turn())
     })
-  })
+  }))
 }
 
 fn delete(store: Path, name: Str, ranges: [KeyRange]) {

@@ -10,6 +10,7 @@ import ./layout { PageId, PageSize, header_page }
 import ./page { Header, Page, Space, damaged }
 import ./pointer_map { PointerMap }
 import ./saved_map { Entry }
+import ./turns { Turn }
 
 pub const default_cache_bytes = 16 << 20
 
@@ -92,8 +93,7 @@ pub fn Pager.space(self) -> Space { @map.space }
 
 pub fn Pager.file_size(self) -> Size { @file.size() }
 
-// Whether a read may wait for its output to be taken. If not, that has to come after it has ended.
-pub fn Pager.may_stall(self) -> Bool { @file.turn.may_stall() }
+pub fn Pager.turn(self) -> read Turn { @file.turn }
 
 // Careful: its `space` is from the last commit. The pager's own is up to date.
 pub fn Pager.header(self) -> Header {

@@ -102,6 +102,20 @@ pub fn try_lock(folder: io.Folder, wait: Duration, shared: Bool) -> io.Lock? {
 // If this is false, a read has to end without waiting for anything, such as room for its output.
 pub fn Turn.may_stall(self) -> Bool { @role is not :hurrying }
 
+// Waits for a read's output to be taken, by calling `is_taken_within` until that returns true.
+// Returns false if the read has to end first, since it has stalled and a change is waiting.
+pub fn Turn.wait_for_output(self, is_taken_within: fn(Duration) -> Bool) -> Bool {
+  if not @may_stall() { return false }
+  var limit = Duration.from_ms(patience)
+  while not is_taken_within(limit) {
+    if tasks.is_canceled() { fail @marks.error(:canceled) }
+    if is_waiting(@marks, [:to_change], lane_size) { return false }
+    limit = 100ms
+  }
+
+  true
+}
+
 // Shows that a read hasn't stalled. If it has, it goes on showing that, or else each read that it
 // feeds would have to wait for it to stall again.
 pub fn Turn.note_progress(self) {
