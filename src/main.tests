@@ -525,12 +525,26 @@ test "a fill that isn't a whole number from 50 to 100 is refused" with scenarios
   })
 }
 
-test "a fill doesn't make the file longer, though its leaves are over their share" with scenarios {
+fn not_spread(name: Str, fill: Int) -> Text {
+  "ebb: {name}: too few free pages to spread it, so some leaves stay over {fill}%\n"
+}
+
+test "a fill doesn't make the file longer, and says that leaves stay over their share"
+    with scenarios {
   with_full_leaves(() => {
     before = data_bytes()
-    expect ebb("repack --fill 50 --dry-run")
-      == "events: 5 pages, 5 when packed\nwould return 0 bytes\n"
-    expect ebb("repack --fill 50") == nothing_repacked and data_bytes() == before
+    expect run_command("db repack --fill 50 --dry-run") == CommandResult {
+      stdout: "events: 5 pages, 5 when packed\nwould return 0 bytes\n",
+      stderr: not_spread("events", 50),
+    }
+
+    expect run_command("db repack --fill 50")
+      == CommandResult { stdout: nothing_repacked, stderr: not_spread("events", 50) }
+    expect run_command("db repack events --fill 99 --pages 1")
+      == CommandResult { stdout: nothing_repacked, stderr: not_spread("events", 99) }
+    expect data_bytes() == before
+    expect ebb("stats") == "file bytes: 1024\npage bytes: 128\npages: 8\nfree pages: 0\n"
+    expect ebb("scan events --from 23") == "23\tevent 0023\n24\tevent 0024\n"
   })
 }
 
