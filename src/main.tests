@@ -4,10 +4,12 @@ import server/scenarios {
   CommandResult, check_all_or_nothing, check_concurrent, read_file_bytes, run_command,
   start_command, write_file,
 }
+import random
 import sim
 import ./fingerprint
 import ./layout { PageId }
 import ./page_format
+import ./shapes
 
 // Runs a command that has to succeed on the store db, and returns what it prints.
 fn ebb(arguments: Str, input: [u8] = []) -> Text {
@@ -371,9 +373,11 @@ fn apply(edit model: Model, action: Action) {
     :repack(name, limit, fill) => {
       command = "repack {name.name} --fill {fill else 100}"
       size_before = data_bytes().size
-      [pages, packed, promised] = numbers_in(ebb("{command} --dry-run")) else panic("no forecast")
-      [.., freed, _, returned, left] =
-        numbers_in(ebb("{command} --pages {limit + 1}")) else panic("no report")
+      outcomes = ["--dry-run", "--pages {limit + 1}"].map(how => run_command("db {command} {how}"))
+      warning = warnings_for([name.name], fill else 100)
+      expect outcomes.all(outcome => (outcome.exit_code, outcome.stderr) == (0, warning))
+      [pages, packed, promised] = numbers_in(outcomes[0].stdout) else panic("no forecast")
+      [.., freed, _, returned, left] = numbers_in(outcomes[1].stdout) else panic("no report")
       expect (freed, returned, left) == (pages - packed, promised, 0)
       expect returned == size_before - data_bytes().size
     }
@@ -545,6 +549,51 @@ test "a fill doesn't make the file longer, and says that leaves stay over their 
     expect data_bytes() == before
     expect ebb("stats") == "file bytes: 1024\npage bytes: 128\npages: 8\nfree pages: 0\n"
     expect ebb("scan events --from 23") == "23\tevent 0023\n24\tevent 0024\n"
+  })
+}
+
+// Returns what a repack should have said of these tables, going by their leaves as they are now.
+fn warnings_for(names: [Text], fill: Int) -> Text {
+  reading("db", pager => {
+    names
+      .filter(name => shapes.has_leaf_over(fill, pager, tables.root_of(pager, name)))
+      .map(name => not_spread(name, fill))
+      .join("")
+  })
+}
+
+test "a repack and its dry run name just the tables that are left with a leaf over its share" (
+  seed: u64,
+) with scenarios {
+  with_store(() => {
+    var rng = random.new(seed)
+    changing("db", (edit pager) => {
+      for name in ["two words", "ants", "vets"] {
+        shapes.add_ragged_table(edit pager, name, rng.below(15), edit rng)
+      }
+
+      shapes.add_free_pages(edit pager, rng.below(10))
+    })
+
+    (only, names): (Text, List<Text>) = if rng.below(4) == 0 {
+      ("vets", ["vets"])
+    } else {
+      ("", ["ants", "pets", "two words", "vets"])
+    }
+
+    fill = 50 + rng.below(51)
+    forecast = run_command("db repack {only} --fill {fill} --dry-run")
+    repacking =
+      start_command("db repack {only} --fill {fill} --pages {1 + rng.below(20)} --pause 1s")
+
+    // A shrink cuts off the pages that were kept for spreading.
+    is_disturbed = each(false, true)
+    scenarios.wait(1s * rng.below(15))
+    if is_disturbed { _ = ebb("shrink") }
+
+    expect repacking.wait_for_exit(1h) == 0 and forecast.exit_code == 0
+    expect repacking.stderr() == warnings_for(names, fill)
+    expect is_disturbed or forecast.stderr == repacking.stderr()
   })
 }
 

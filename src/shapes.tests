@@ -119,6 +119,17 @@ pub fn rows_per_leaf(pager: Pager, id: PageId) -> List<Int> {
   counts
 }
 
+// Whether any leaf has more bytes of rows than this fill gives it.
+pub fn has_leaf_over(fill: Int, pager: Pager, root: PageId) -> Bool {
+  var rest = rows_of(pager, root)
+  for count in rows_per_leaf(pager, root) {
+    if 100 * rest[..count].sum(row => bytes_in_leaf(row.1.size)) > 120 * fill { return true }
+    rest.remove_range(0, count)
+  }
+
+  false
+}
+
 // Returns the pages of a table that has its rows in this many leaves, below full branches.
 pub fn pages_with(leaves: Int, rows: Rows) -> Int {
   var nodes = leaves, pages = nodes
