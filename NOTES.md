@@ -1,11 +1,7 @@
 # Notes
 
 ## Open questions
-- `--fill` asks that no leaf have more than its share. For a table whose leaves are fuller than
-  that, this can take more pages than the file has, and rule 10 forbids a longer file. The rule
-  wins: such a table's fuller leaves aren't spread out, and the repack still succeeds. So `--fill`
-  leaves no room in a newly loaded store. The same goes for a table that would only just fit, since
-  spreading in steps can need a few pages to work in. Should it be allowed to make the file longer?
+None.
 
 ## Rules that must always hold
 1. Every row reads the same after any step of a shrink or a repack.
@@ -23,8 +19,8 @@
 8. A load never saves a value from a line that has no end.
 9. Reads that keep coming never keep a change out for good, and a waiting change never makes reads
    hang that would have finished without it.
-10. A repack never makes the file longer, even for a moment, and needs no disk but one step's
-    journal.
+10. A repack never makes the file longer, at any fill and even for a moment, and needs no disk but
+    one step's journal.
 11. If nothing else changes the store, a repack leaves no page free, and at a fill of 100 each of
     its tables is in the fewest pages that can hold its rows. At any fill, it gives exactly the
     pages and bytes that a dry run with that fill said, and a second repack with it changes no byte.
@@ -53,11 +49,15 @@
   a step's limit as packing one does.
 - A table is spread in full or not at all. The tables get the file's spare pages in the order of
   their names, and those include the pages that this repack frees. A table may need a few beyond
-  those that it ends in: at most one for each level of its tree, and one more.
+  those that it ends in: at most one for each level of its tree, and one more. The owner accepts
+  that limit.
 - In a table that isn't spread, each leaf is still filled up to the share from those after it. One
   that's over the share only loses the rows that the leaf before it takes.
 - If other commands use or cut off the pages that were kept for spreading, the rest of that table
   isn't spread, and the repack still succeeds.
+- A repack names the tables that it had too few free pages to spread just before its total, so one
+  that fails or is killed names none. It leaves out a table that has been dropped, and one whose
+  leaves are only over their share because of other commands' rows.
 - `freed` is negative, for a step or in all, if spreading took more pages than packing gave. A dry
   run then gives more pages "when packed" than the table has.
 - A shrink goes on with any store that's swapped in, and so does a repack if the page size is the

@@ -116,8 +116,10 @@ are the file's sizes in MB, before and after puts at random keys among the 150,0
 **A fill never makes the file longer.** Leaves that are over the share are spread out, using pages
 that are free or that the repack frees. If those are too few for the whole table, as after a load or
 a repack at 100, its fuller leaves stay full, and the repack still succeeds. That happened above at
-60, which is why it left less room than 70. A dry run shows it by giving too few pages for the fill.
-So choose the fill before the space is given back, and don't shrink first.
+60, which is why it left less room than 70. So choose the fill before the space is given back, and
+don't shrink first. A repack and its dry run both name each such table on standard error:
+
+    ebb: events: too few free pages to spread it, so some leaves stay over 60%
 
 A step that spreads takes pages, so its `freed` can be negative. Below 100, a repack goes over the
 leaves up to three times: at 85, the ten million rows above took 21 s, and returned 186 MB.
@@ -249,6 +251,7 @@ and acts on the answers, is only tested.
 - A repack leaves generated trees of any shape in the fewest pages, whatever its limit, and a second
   changes no byte. At lower fills it gives each leaf its share if the file has the room, and always
   gives what its dry run said. A step reads only a few pages where there's nothing to pack.
+- A repack and its dry run name just the tables that are left with a leaf over its share.
 - After the map loses a write, each change is refused or else keeps every row.
 - After a table's page loses a write, changes to that table don't harm another's rows. Reads of the
   damaged table may still be wrong: see NOTES.md.

@@ -11,8 +11,9 @@ import ./values
 
 pub data Forecast { tables: List<TableForecast>, bytes_returned: Int }
 
-// The pages are those of the table's tree and its long values.
-pub data TableForecast { name: List<u8>, pages: Int, pages_when_packed: Int }
+// The pages are those of the table's tree and its long values. It's unspread if too few pages are
+// free for that, so that it would keep a leaf that's over its share.
+pub data TableForecast { name: List<u8>, pages: Int, pages_when_packed: Int, is_unspread: Bool }
 
 data MeasuredTable { name: List<u8>, tree: Estimate, value_pages: Int }
 
@@ -33,6 +34,7 @@ pub fn of(pager: Pager, only: Str?, fill: FillPercent) -> Forecast {
       name: measured[at].name,
       pages: measured[at].tree.now + measured[at].value_pages,
       pages_when_packed: planned.trees[at].pages + measured[at].value_pages,
+      is_unspread: planned.trees[at].spreading is :no_room,
     }),
     bytes_returned: pager.file_size() - planned.page_count * pager.page_size,
   }

@@ -7,6 +7,7 @@ import io
 import streams
 import system
 import tasks
+import unix { Stderr }
 import ./audit
 import ./data_file { OpenError }
 import ./forecast
@@ -188,6 +189,7 @@ fn run_repack(store: Path, name: Str?, plan: Repack) {
     total = total.followed_by(report_repack_step(store, edit job, plan.pages))
   }
 
+  for table in job.unspread.keys().sorted() { warn_unspread(table, plan.fill) }
   Console.print("in all: {repack_summary(total)}")
 }
 
@@ -208,7 +210,17 @@ fn print_forecast(store: Path, name: Str?, fill: FillPercent) {
     print_line(concat([as_given(table.name), ": ", sizes]))
   }
 
+  for table in expected.tables {
+    if table.is_unspread { warn_unspread(table.name, fill) }
+  }
+
   print_line("would return {expected.bytes_returned} bytes")
+}
+
+// The repack succeeds even if this can't be written.
+fn warn_unspread(name: [u8], fill: FillPercent) {
+  problem = "too few free pages to spread it, so some leaves stay over {fill}%"
+  _ = Stderr.write(concat(["ebb: ", as_given(name), ": {problem}\n"]))
 }
 
 // Unlike `with_noun`, this puts no commas in the number, so that a script can read it.

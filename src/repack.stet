@@ -33,12 +33,13 @@ pub fn Report.is_empty(self) -> Bool {
 // change anything between two steps. Even the store may be replaced, if the page size is the same.
 pub type Job {
   page_size: PageSize,
-  share: Size,                           // How many bytes of rows a leaf gets.
-  sweeps: List<Sweep>,                   // The next is last.
-  to_survey: List<Sweep>,                // The same sweeps, until they've been over the leaves.
-  surveys: List<Survey>,                 // One for each of those, in the same order.
-  kept: Int = 0,                         // How many of the file's pages are kept for spreading.
+  share: Size,  // How many bytes of rows a leaf gets.
+  sweeps: List<Sweep>,  // The next is last.
+  to_survey: List<Sweep>,  // The same sweeps, until they've been over the leaves.
+  surveys: List<Survey>,  // One for each of those, in the same order.
+  kept: Int = 0,  // How many of the file's pages are kept for spreading.
   page_count_once_packed: Size? = none,  // After the last step, if that left nothing to pack.
+  pub readonly unspread: Set<List<u8>> = Set(),  // The tables that too few pages were free for.
   pub readonly is_finished: Bool = false,
 }
   claim layout.is_share_for(@page_size, @share)
@@ -126,7 +127,11 @@ fn Job.plan_spreading(edit self, pager: Pager) {
   planned = plan.of(estimates, pager.page_size, pager.space())
   var spreads = List<Sweep>()
   for at, tree_plan in planned.trees.reversed() {
-    if tree_plan.is_spread { spreads.push(@sweeps[at].to_spread()) }
+    match tree_plan.spreading {
+      :not_needed => {}
+      :planned => spreads.push(@sweeps[at].to_spread())
+      :no_room => { @unspread.add(@sweeps[at].table) }
+    }
   }
 
   if not spreads.is_empty() { @kept = planned.kept }
@@ -135,7 +140,7 @@ fn Job.plan_spreading(edit self, pager: Pager) {
 
 fn Job.packing_step(edit self, store: Path, max_pages: Size, cache_bytes: Size) -> Report {
   // The limit and the report are those that the claims of `pack` and `compact` are about.
-  claim before pack(_, _, _, limit) { limit == max_pages }
+  claim before pack(_, _, _, _, limit) { limit == max_pages }
   claim before shrink.compact(_, limit, _) { limit == max_pages }
   claim pack.calls.size <= 1 and shrink.compact.calls.size <= 1
   claim if succeeds { last pack returned freed and result.pages_freed == freed }
@@ -155,10 +160,11 @@ fn Job.packing_step(edit self, store: Path, max_pages: Size, cache_bytes: Size) 
   var pages_freed = 0, pages_moved = 0, free_pages: Size = 0, page_count: Size = 0
   bytes_returned = changing(store, cache_bytes, (edit pager) => {
     @check_page_size(pager)
-    pages_freed = pack(edit pager, edit @sweeps, @share, max_pages)
+    pages_freed = pack(edit pager, edit @sweeps, edit @unspread, @share, max_pages)
     pages_moved = shrink.compact(edit pager, max_pages, if @sweeps.is_empty() { 0 } else { @kept })
     free_pages = pager.space().free_count
     page_count = pager.space().page_count
+    if @sweeps.is_empty() { forget_dropped(pager, edit @unspread) }
   })
 
   // Left to itself, each step now makes the file shorter. But other commands may go on filling
@@ -172,8 +178,18 @@ fn Job.packing_step(edit self, store: Path, max_pages: Size, cache_bytes: Size) 
   Report { pages_freed, shrinking: shrink.Report { pages_moved, bytes_returned, free_pages } }
 }
 
+fn forget_dropped(pager: Pager, edit names: Set<List<u8>>) {
+  if not names.is_empty() { names = names.intersection(Set.of(tables.names(pager))) }
+}
+
 // Returns how many pages it freed, which is negative if spreading took more.
-fn pack(edit pager: Pager, edit sweeps: List<Sweep>, share: Size, max_pages: Size) -> Int {
+fn pack(
+  edit pager: Pager,
+  edit sweeps: List<Sweep>,
+  edit unspread: Set<List<u8>>,
+  share: Size,
+  max_pages: Size,
+) -> Int {
   proved require layout.is_share_for(pager.page_size, share)
 
   claim packing.pack_page.calls.size <= max_pages and visit.calls.size <= max_pages
@@ -194,7 +210,8 @@ fn pack(edit pager: Pager, edit sweeps: List<Sweep>, share: Size, max_pages: Siz
     } else if sweep.wait_for_pages() is some(branches) {
       sweeps.push(branches)
     } else {
-      _ = sweeps.pop()  // Other commands have taken the pages.
+      unspread.add(sweep.table)  // Other commands have taken the pages.
+      _ = sweeps.pop()
     }
 
     pager.make_room()

@@ -111,6 +111,10 @@ test "a repack gives exactly the pages and bytes that were forecast" (seed: u64)
       name: name.bytes,
       pages: before.pages[at],
       pages_when_packed: after.pages[at],
+      is_unspread: reading(
+        "db",
+        pager => shapes.has_leaf_over(fill, pager, tables.root_of(pager, name)),
+      ),
     })
   }
 
@@ -305,6 +309,19 @@ test "a repack ends with every row if a shrink cuts off the pages that it kept" 
   size = file_size()
   while not job.is_finished { _ = job.step("db", 5) }
   expect contents().rows == rows and contents().free_pages == 0 and file_size() <= size
+  expect job.unspread.has("t") == saved_rows_per_leaf("t").has(3)
+}
+
+test "a table that has been dropped isn't said to be unspread" {
+  create_with_leaves_of(3, 20)
+  changing("db", (edit pager) => tables.create(edit pager, "u"))
+  put_rows("u", 0, 60)
+  var job = begin(fill: 70)
+  for _ in 0..each(0..14) { _ = job.step("db", 5) }
+  changing("db", (edit pager) => tables.drop(edit pager, "t"))
+  while not job.is_finished { _ = job.step("db", 5) }
+  expect not job.unspread.has("t")
+  expect job.unspread.has("u") == saved_rows_per_leaf("u").has(3)
 }
 
 test "a repack that's stopped after any step keeps the pages for the next to finish" {

@@ -57,6 +57,14 @@ cmp roomy/data packed
 awk '$1 % 10 == 0' rows | "$PROGRAM" roomy load events > /dev/null
 test "$(wc -c < roomy/data)" = "$after"
 
+echo 'A newly loaded table has no room to spread, and both a repack and its dry run say so.'
+echo 'ebb: events: too few free pages to spread it, so some leaves stay over 70%' > warning
+"$PROGRAM" fresh repack --fill 70 --dry-run 2> err > /dev/null
+cmp err warning
+"$PROGRAM" fresh repack --fill 70 2> err > /dev/null
+cmp err warning
+"$PROGRAM" fresh repack --fill 70 2> /dev/full > /dev/null
+
 echo 'After any number of kills, a repack ends as the first dry run said.'
 awk 'BEGIN { for (key = 1; key <= 20000; key++) printf "%d\t%0" (1 + key % 300) "d\n", key, key }' > rows
 kept rows > expected
