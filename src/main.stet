@@ -5,7 +5,7 @@
 import cli
 import io
 import streams
-import system
+import system { Stdout }
 import tasks
 import unix { Stderr }
 import ./audit
@@ -244,6 +244,9 @@ fn print_line(bytes: [u8]) {
 }
 
 fn main() -> u8 {
+  // Prints can't fail, and lost output would turn a 0 into the exit code of a panic.
+  claim if result == 0 { last Stdout.flush returned :done }
+
   given = cli.read<Options>("ebb") catch e { return cli.report(e) }
   run(given.store.path(), given.command) catch failure {
     message: Text = match failure {
