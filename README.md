@@ -31,7 +31,9 @@ Build it with `stet build`, which writes tmp/main. Put that on your PATH as `ebb
 
 ## Commands
 Each is `ebb STORE COMMAND`, where STORE is a folder. A row has a signed 64-bit key and a value of
-any bytes. The exit code is 1 if a command fails, and 2 for a wrong command line.
+any bytes. The exit code is 1 if a command fails, and 2 for a wrong command line. It's 1 too
+if the output can't be written, though a change is still made, and a shrink or a repack runs to its
+end. A closed pipe ends a command quietly, as it does any other program.
 
 | Command | What it does |
 |-|-|
@@ -223,6 +225,10 @@ and acts on the answers, is only tested.
   sees them rightly, and that everyone gets a turn in the end, are only tested.
 - No transaction reads standard input or writes standard output itself. A scan hands its rows to
   another task, and that it stops waiting for that task in time is only tested.
+
+**Output**
+- A command only exits with 0 once all of its standard output has been written. What it says and
+  does otherwise is only tested.
 
 **Loading**
 - A line with no line feed at its end is never read as a row, and no other line is called cut short.

@@ -243,11 +243,11 @@ fn print_line(bytes: [u8]) {
   })
 }
 
-fn main() -> u8 {
-  // Prints can't fail, and lost output would turn a 0 into the exit code of a panic.
-  claim if result == 0 { last Stdout.flush returned :done }
+fn report_failure(message: Str) -> u8 { io.report(1, "ebb: {system.unquoted_line(message)}") }
 
-  given = cli.read<Options>("ebb") catch e { return cli.report(e) }
+fn run_command_line() -> u8 {
+  // `report` prints the help, since `read` would end the program before its output was checked.
+  given = cli.read<Options>("ebb", prints_help: false) catch e { return cli.report(e) }
   run(given.store.path(), given.command) catch failure {
     message: Text = match failure {
       io.Error(e) => e.unquoted()
@@ -264,8 +264,20 @@ fn main() -> u8 {
       NoSuchRow(e) => "there's no row with the key {e.key}"
     }
 
-    return io.report(1, "ebb: {system.unquoted_line(message)}")
+    return report_failure(message)
   }
 
   0
+}
+
+fn main() -> u8 {
+  // Prints can't fail, and lost output would turn a 0 into the exit code of a panic.
+  claim if result == 0 { last Stdout.flush returned :done }
+
+  code = run_command_line()
+  if code == 0 and Stdout.flush() is :failed(reason) {
+    return report_failure(io.error("standard output", reason).unquoted())
+  }
+
+  code
 }
