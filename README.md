@@ -140,7 +140,7 @@ right to write unless there's a killed change to undo.
   under a pager. Once it has been stalled for a second and a change is waiting, it reads the rest of
   its rows into memory and lets go of the store. It still prints them all, as they were when it got
   its turn. **That takes about as much memory as it has left to print:** 21 MB for a million short
-  rows, and a gigabyte for a gigabyte. Otherwise a scan needs a few MB and its longest row.
+  rows, and a gigabyte for a gigabyte. A scan that's in no change's way holds only a few rows.
 - **While a read is stalled, others may pass a waiting change.** That matters most if it's
   suspended, and can't make way. Once it has been stalled and the change has waited for a second,
   reads go ahead for as long as it has the store. The change then waits for those too.
