@@ -150,7 +150,18 @@ right to write unless there's a killed change to undo.
 - **A command that's killed or suspended while it waits holds nobody up.** If it's suspended, that
   takes up to two seconds, and it has its place again when it's resumed.
 - **`flock -s STORE cp …` keeps changes out while it runs.** Reads go on, once the first change has
-  waited for a second.
+  waited for a second. There's one exception, under "Limits".
+
+## Limits
+These are known and accepted. NOTES.md has the finer rules, such as what a damaged store allows.
+
+- **A load of short rows is slow with the largest pages.** Five million empty values took 17 s with
+  pages of 65536 bytes, and 2.3 s with pages of 4096.
+- **After a killed change, a read waits for `flock -s` with no message,** since it has to undo that
+  change first. So `flock -s db ebb db check` hangs. Running any command before you take that lock
+  avoids it.
+- **One bad bit in a table's own page hides the older tables too,** and `tables` fails. That's the
+  page with the table's name, which also leads to the table that was created before it.
 
 ## What's proved
 These hold for one transaction, and take the saved map as it was read. That the transactions add up
