@@ -34,7 +34,7 @@ pub fn of(pager: Pager, only: Str?, fill: FillPercent) -> Forecast {
       name: measured[at].name,
       pages: measured[at].tree.now + measured[at].value_pages,
       pages_when_packed: planned.trees[at].pages + measured[at].value_pages,
-      is_unspread: planned.trees[at].spreading is :no_room,
+      is_unspread: planned.trees[at].decision is :no_room,
     }),
     bytes_returned: pager.file_size() - planned.page_count * pager.page_size,
   }

@@ -3,7 +3,7 @@ import ./layout { PageSize, capacity }
 import ./page { Branch, Page, Row }
 import ./page_format { max_children, row_bytes }
 
-pub type Fill = under_half | enough | overfull
+pub type Fullness = under_half | enough | overfull
 
 // The upper part of a node that was split, and the lowest key that belongs in it.
 pub data Split { separator: Int, upper: Page }
@@ -12,7 +12,7 @@ pub data Split { separator: Int, upper: Page }
 pub type Cut = middle | before_last_row | after_rows(Size)
 
 // Returns none if the page isn't a node.
-pub fn fill(page: Page, page_size: PageSize) -> Fill? {
+pub fn fullness(page: Page, page_size: PageSize) -> Fullness? {
   (used, room) = match page {
     :leaf(rows) => (rows.sum(row => row_bytes(row)), capacity(page_size))
     :branch(branch) => (Int(branch.children.size), max_children(page_size))

@@ -7,7 +7,7 @@ import ./node
 import ./page { Branch, Page, damaged }
 import ./page_format { max_children }
 import ./pager { Pager }
-import ./tree { Turn }
+import ./tree { Edge }
 
 // Where the packing goes on. A key stays good between transactions, which a page's number doesn't.
 pub type Next = key(Int) | level_above | nothing
@@ -16,11 +16,11 @@ pub type Next = key(Int) | level_above | nothing
 data Pair {
   lower: PageId,
   upper: PageId,
-  turns: List<Turn>,  // The way to the upper node.
+  edges: List<Edge>,  // The way to the upper node.
   boundary: Boundary,
 }
 
-// Where a node's range ends. `separator` is the key that follows the turn at `depth`.
+// Where a node's range ends. `separator` is the key that follows the edge at `depth`.
 data Boundary { depth: Size, position: Size, separator: Int }
 
 // Fills the node that has this key from the next on its level. A leaf is filled up to `share`
@@ -30,9 +30,9 @@ pub fn pack_page(edit pager: Pager, root: PageId, level: Size, key: Int, share: 
 
   claim pager.space().page_count == (old pager).space().page_count
 
-  turns = turns_to(edit pager, root, level, key)
-  if turns.is_empty() { return :nothing }
-  pair = pair_from(edit pager, turns) else return :level_above
+  edges = edges_to(edit pager, root, level, key)
+  if edges.is_empty() { return :nothing }
+  pair = pair_from(edit pager, edges) else return :level_above
   lower_sizes = pager.look(pair.lower, node.sizes)
   sizes = lower_sizes + pager.look(pair.upper, node.sizes)
   room = if level == 0 { share } else { max_children(pager.page_size) }
@@ -44,10 +44,10 @@ pub fn pack_page(edit pager: Pager, root: PageId, level: Size, key: Int, share: 
 
   // A branch needs two children. The last on its level keeps them, and any other borrows.
   has_to_borrow = level > 0 and count == sizes.size - 1
-  if has_to_borrow and boundary_after(edit pager, pair.turns) is none { count -= 1 }
+  if has_to_borrow and boundary_after(edit pager, pair.edges) is none { count -= 1 }
   if count == lower_sizes.size { return :key(pair.boundary.separator) }
   separator = divide(edit pager, pair, count)
-  if has_to_borrow and pair_from(edit pager, pair.turns) is some(next) {
+  if has_to_borrow and pair_from(edit pager, pair.edges) is some(next) {
     if pager.look(next.upper, node.sizes).size > 2 {
       _ = divide(edit pager, next, 2)
     } else {
@@ -70,7 +70,7 @@ pub fn spread_leaf(edit pager: Pager, root: PageId, key: Int, share: Size) -> Ne
   sizes = pager.look(route.leaf, node.sizes)
   count = fitting(sizes, share)
   if count == sizes.size { return pack_page(edit pager, root, 0, key, share) }
-  if pair_from(edit pager, route.turns) is some(pair) {
+  if pair_from(edit pager, route.edges) is some(pair) {
     room = capacity(pager.page_size) - pager.look(pair.upper, node.sizes).sum()
     if sizes[count..].sum() <= room { return :key(divide(edit pager, pair, count)) }
   }
@@ -94,40 +94,40 @@ pub fn fitting(sizes: [Size], room: Size) -> Size {
 }
 
 // Returns the way to the node that has this key, which is empty unless the level is below the root.
-fn turns_to(edit pager: Pager, root: PageId, level: Size, key: Int) -> List<Turn> {
-  turns = tree.route_to(edit pager, root, key).turns
-  copy turns[..max(turns.size - level, 0)]
+fn edges_to(edit pager: Pager, root: PageId, level: Size, key: Int) -> List<Edge> {
+  edges = tree.route_to(edit pager, root, key).edges
+  copy edges[..max(edges.size - level, 0)]
 }
 
-// Returns none if the turns lead to the last node on its level.
-fn boundary_after(edit pager: Pager, turns: [Turn]) -> Boundary? {
-  for depth, turn in reverse turns {
-    if look_at_branch(edit pager, turn.parent, branch => branch.keys.get(turn.position))
+// Returns none if the edges lead to the last node on its level.
+fn boundary_after(edit pager: Pager, edges: [Edge]) -> Boundary? {
+  for depth, edge in reverse edges {
+    if look_at_branch(edit pager, edge.parent, branch => branch.keys.get(edge.position))
         is some(separator) {
-      return Boundary { depth, position: turn.position, separator }
+      return Boundary { depth, position: edge.position, separator }
     }
   }
 
   none
 }
 
-// Pairs the node that the turns lead to with the next, if there is one.
-fn pair_from(edit pager: Pager, lower_turns: [Turn]) -> Pair? {
-  boundary = try boundary_after(edit pager, lower_turns)
-  var turns = copy lower_turns[..boundary.depth], id = lower_turns[boundary.depth].parent
-  for depth in boundary.depth..lower_turns.size {
+// Pairs the node that the edges lead to with the next, if there is one.
+fn pair_from(edit pager: Pager, lower_edges: [Edge]) -> Pair? {
+  boundary = try boundary_after(edit pager, lower_edges)
+  var edges = copy lower_edges[..boundary.depth], id = lower_edges[boundary.depth].parent
+  for depth in boundary.depth..lower_edges.size {
     position: Size = if depth == boundary.depth { boundary.position + 1 } else { 0 }
     child = look_at_branch(edit pager, id, branch => branch.children[position])
-    turns.push(Turn { parent: id, position, child })
+    edges.push(Edge { parent: id, position, child })
     id = child
   }
 
-  pair = Pair { lower: lower_turns[lower_turns.size - 1].child, upper: id, turns, boundary }
+  pair = Pair { lower: lower_edges[lower_edges.size - 1].child, upper: id, edges, boundary }
   if pair.lower == pair.upper { fail damaged(pair.lower, "is pointed to twice") }
 
   // A page that lost a write may have keys that are now its neighbor's. Packing those would hide
   // good rows, or bring back old ones.
-  end = boundary_after(edit pager, pair.turns)?.separator
+  end = boundary_after(edit pager, pair.edges)?.separator
   check_keys(edit pager, pair.lower, Int.min_value(), boundary.separator)
   check_keys(edit pager, pair.upper, boundary.separator, end)
   pair
@@ -169,16 +169,16 @@ fn absorb(edit pager: Pager, root: PageId, pair: Pair) {
   claim pager.space().page_count == (old pager).space().page_count
 
   join(edit pager, pair, pager.remove(pair.upper))
-  turn = pair.turns[pair.turns.size - 1]
-  removed_key = change_branch(edit pager, turn.parent, (edit branch) => {
-    _ = branch.children.remove(turn.position)
-    branch.keys.remove(max(turn.position - 1, 0))
+  edge = pair.edges[pair.edges.size - 1]
+  removed_key = change_branch(edit pager, edge.parent, (edit branch) => {
+    _ = branch.children.remove(edge.position)
+    branch.keys.remove(max(edge.position - 1, 0))
   })
 
   // If that was its first child, the parent's range now begins with the second.
-  if turn.position == 0 { set_separator(edit pager, pair, removed_key) }
+  if edge.position == 0 { set_separator(edit pager, pair, removed_key) }
 
-  for above in reverse pair.turns[..pair.turns.size - 1] {
+  for above in reverse pair.edges[..pair.edges.size - 1] {
     if look_at_branch(edit pager, above.child, branch => branch.children.size > 1) { return }
     tree.merge_child(edit pager, above)
   }
@@ -194,7 +194,7 @@ fn join(edit pager: Pager, pair: Pair, take upper_page: Page) {
 }
 
 fn set_separator(edit pager: Pager, pair: Pair, separator: Int) {
-  change_branch(edit pager, pair.turns[pair.boundary.depth].parent, (edit branch) => {
+  change_branch(edit pager, pair.edges[pair.boundary.depth].parent, (edit branch) => {
     branch.keys[pair.boundary.position] = separator
   })
 }
@@ -208,7 +208,7 @@ fn look_at_branch<R: Owned>(edit pager: Pager, id: PageId, inspect: fn(Branch) -
 
 fn change_branch<R: Owned>(edit pager: Pager, id: PageId, update: fn(edit Branch) -> R) -> R {
   pager.change(id, (edit page) => {
-    :branch(branch) = edit page else panic("a turn is made at a branch")
+    :branch(branch) = edit page else panic("an edge begins at a branch")
     update(edit branch)
   })
 }

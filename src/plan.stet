@@ -10,8 +10,8 @@ pub data Plan {
   kept: Int,              // How many of the file's pages to keep until the spreading is done.
 }
 
-pub data TreePlan { spreading: Spreading, pages: Int }
-pub type Spreading = not_needed | planned | no_room
+pub data TreePlan { decision: Decision, pages: Int }
+pub type Decision = not_needed | planned | no_room
 
 // Every table is packed before any is spread. They then get the spare pages in this order.
 pub fn of(estimates: [Estimate], page_size: PageSize, space: Space) -> Plan {
@@ -30,7 +30,7 @@ pub fn of(estimates: [Estimate], page_size: PageSize, space: Space) -> Plan {
       == estimates.sum(tree => tree.now) + space.free_count
 
     tree = take_pages(estimate, edit spare)
-    if tree.spreading is :planned and estimate.spread is some(spread) {
+    if tree.decision is :planned and estimate.spread is some(spread) {
       headroom = max(headroom, spread.ample - spread.pages)
     }
 
@@ -51,15 +51,15 @@ spec fn is_sensible(estimate: Estimate) -> Bool {
 
 fn take_pages(estimate: Estimate, edit spare: Int) -> TreePlan {
   claim result.pages - estimate.packed == old spare - spare
-  claim (result.spreading is :planned)
+  claim (result.decision is :planned)
     == (estimate.spread is some(spread) and spread.needed <= estimate.packed + old spare)
-  claim (result.spreading is :not_needed) == (estimate.spread is none)
+  claim (result.decision is :not_needed) == (estimate.spread is none)
 
-  spread = estimate.spread else return TreePlan { spreading: :not_needed, pages: estimate.packed }
+  spread = estimate.spread else return TreePlan { decision: :not_needed, pages: estimate.packed }
   if spread.needed - estimate.packed <= spare {
     spare -= spread.pages - estimate.packed
-    TreePlan { spreading: :planned, pages: spread.pages }
+    TreePlan { decision: :planned, pages: spread.pages }
   } else {
-    TreePlan { spreading: :no_room, pages: estimate.packed }
+    TreePlan { decision: :no_room, pages: estimate.packed }
   }
 }

@@ -114,8 +114,8 @@ fn Job.survey_step(edit self, store: Path, max_pages: Size, cache_bytes: Size) -
 fn survey_leaf(edit pager: Pager, root: PageId, key: Int, edit survey: Survey) -> Next {
   route = tree.route_to(edit pager, root, key)
   survey.add_leaf(pager.look(route.leaf, node.sizes))
-  for turn in reverse route.turns {
-    if turn.position > 0 { break }
+  for edge in reverse route.edges {
+    if edge.position > 0 { break }
     survey.add_branch()
   }
 
@@ -127,7 +127,7 @@ fn Job.plan_spreading(edit self, pager: Pager) {
   planned = plan.of(estimates, pager.page_size, pager.space())
   var spreads = List<Sweep>()
   for at, tree_plan in planned.trees.reversed() {
-    match tree_plan.spreading {
+    match tree_plan.decision {
       :not_needed => {}
       :planned => spreads.push(@sweeps[at].to_spread())
       :no_room => { @unspread.add(@sweeps[at].table) }
@@ -207,7 +207,7 @@ fn pack(
 
     if outcome is some(next) {
       if not sweep.advance(next) { _ = sweeps.pop() }
-    } else if sweep.wait_for_pages() is some(branches) {
+    } else if sweep.detour_to_branches() is some(branches) {
       sweeps.push(branches)
     } else {
       unspread.add(sweep.table)  // Other commands have taken the pages.

@@ -8,10 +8,10 @@ pub type Survey {
   page_size: PageSize,
   share: Size,
   pub readonly pages: Int = 0,
-  spread: FullLeaves = FullLeaves {},
+  final_leaves: FullLeaves = FullLeaves {},  // Those that it would have if each got just its share.
   packed_leaves: Int = 0,
   last_packed: List<Size> = [],  // The rows of the leaf that packing would be filling.
-  spreading: Spreading = Spreading {},
+  simulation: SpreadSimulation = SpreadSimulation {},
 }
 
 // How many pages the tree takes, and would. Packing comes first, and lets a leaf stay over its
@@ -31,7 +31,7 @@ pub fn Survey.add_branch(edit self) { @pages += 1 }
 // Follows `packing.pack_page`.
 pub fn Survey.add_leaf(edit self, sizes: [Size]) {
   @pages += 1
-  for size in sizes { @spread.add(size, @share) }
+  for size in sizes { @final_leaves.add(size, @share) }
 
   if @packed_leaves == 0 {
     @packed_leaves = 1
@@ -43,25 +43,25 @@ pub fn Survey.add_leaf(edit self, sizes: [Size]) {
   @last_packed.extend(sizes)
   count = max(fitting(@last_packed, @share), own_rows)
   if count == @last_packed.size { return }
-  @spreading.add_leaf(@last_packed[..count], @share, capacity(@page_size))
+  @simulation.add_leaf(@last_packed[..count], @share, capacity(@page_size))
   @last_packed.remove_range(0, count)
   @packed_leaves += 1
 }
 
 // Its `spread` is none if packing would leave no leaf over the share.
 pub fn Survey.estimate(self) -> Estimate {
-  var spreading = copy @spreading
-  spreading.add_leaf(@last_packed, @share, capacity(@page_size))
-  pages = tree_pages(@spread.count, @page_size)
+  var simulation = copy @simulation
+  simulation.add_leaf(@last_packed, @share, capacity(@page_size))
+  pages = tree_pages(@final_leaves.count, @page_size)
 
   // With none over its share, the packed leaves are those that the rows fill in turn.
-  if not spreading.has_work { return Estimate { now: @pages, packed: pages, spread: none } }
+  if not simulation.has_work { return Estimate { now: @pages, packed: pages, spread: none } }
 
-  most_leaves = max(@packed_leaves + spreading.most_added, @spread.count)
+  most_leaves = max(@packed_leaves + simulation.most_added, @final_leaves.count)
   has_splits = most_leaves > @packed_leaves
   needed = if has_splits { pages_to_split(most_leaves - 1, @page_size) } else { pages }
-  branches = pages - @spread.count
-  ample = pages_to_split(@spread.count, @page_size) + branches
+  branches = pages - @final_leaves.count
+  ample = pages_to_split(@final_leaves.count, @page_size) + branches
   Estimate {
     now: @pages,
     packed: tree_pages(@packed_leaves, @page_size),
@@ -71,7 +71,7 @@ pub fn Survey.estimate(self) -> Estimate {
 
 // A leaf that spreading adds may be emptied again further on, so it can have one more than it ends
 // with. This counts those that it adds before the last packed leaf.
-data Spreading {
+data SpreadSimulation {
   rows: List<Size> = [],  // Those of the leaf that it has come to.
   added: Int = 0,
   most_added: Int = 0,
@@ -79,7 +79,7 @@ data Spreading {
 }
 
 // Follows `packing.spread_leaf`, until it gets to the packed leaf that has these rows.
-fn Spreading.add_leaf(edit self, next: [Size], share: Size, room: Size) {
+fn SpreadSimulation.add_leaf(edit self, next: [Size], share: Size, room: Size) {
   if next.sum() > share { @has_work = true }
   if @rows.is_empty() { return @rows.extend(next) }
 

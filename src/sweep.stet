@@ -18,13 +18,13 @@ pub type Task = pack | spread
 pub type Sweep {
   pub readonly table: List<u8>,
   fences: List<Int>,  // The key at which each stretch but the last ends.
-  allowance: Int,     // How many pages of a level may be packed in one stretch.
+  allowance: Int,     // How many pages of a level it may visit in one stretch.
   pub readonly task: Task = :pack,
   pub readonly level: Size = 0,
   pub readonly key: Int = Int.min_value(),
   stretch: Size = 0,
-  packed_in_stretch: Int = 0,
-  has_waited: Bool = false,
+  visited_in_stretch: Int = 0,
+  has_detoured: Bool = false,  // Whether the branches have been packed for the sake of this leaf.
 }
 
 // A node, and the lowest key of its range.
@@ -54,11 +54,11 @@ pub fn Sweep.to_spread(self) -> Sweep {
 
 // Splitting leaves splits branches too, and packing those gives pages back. So if spreading runs
 // short, this returns a sweep of the branches to go first, unless that's been tried at this leaf.
-pub fn Sweep.wait_for_pages(edit self) -> Sweep? {
-  claim (result is none) == old @has_waited
-  claim identical(self, Sweep { ..old self, has_waited: true })
+pub fn Sweep.detour_to_branches(edit self) -> Sweep? {
+  claim (result is none) == old @has_detoured
+  claim identical(self, Sweep { ..old self, has_detoured: true })
 
-  if replace(edit @has_waited, true) { return none }
+  if replace(edit @has_detoured, true) { return none }
   Sweep { table: @table, fences: @fences, allowance: @allowance, level: 1 }
 }
 
@@ -81,25 +81,26 @@ fn most_leaves_at_height_of(pager: Pager, top: PageId) -> Int {
   fail damaged(id, tree.too_deep)
 }
 
-// Goes on from a page that has been packed. Returns false if the table is finished.
+// Goes on from a page that has been surveyed, packed or spread. Returns false if the table is
+// finished.
 pub fn Sweep.advance(edit self, next: Next) -> Bool {
   // Whatever the table has become, the sweep gets on, and a level has only so many places.
   claim if result { @is_past(old self) }
   claim @fences == old @fences and @allowance == old @allowance
   claim if old @stretch <= @fences.size { @stretch <= @fences.size }
-  claim if result { @packed_in_stretch <= max(@allowance, 0) }
+  claim if result { @visited_in_stretch <= max(@allowance, 0) }
 
   // It skips nothing until its allowance has run out.
-  claim if next is :key(key) and 0 <= old @packed_in_stretch < @allowance {
+  claim if next is :key(key) and 0 <= old @visited_in_stretch < @allowance {
     result and @key == key and @level == old @level
   }
 
-  @has_waited = false
+  @has_detoured = false
   match next {
     :key(key) => {
       @move_to(key)
-      @packed_in_stretch += 1
-      if @packed_in_stretch > @allowance {
+      @visited_in_stretch += 1
+      if @visited_in_stretch > @allowance {
         if @fences.get(@stretch) is some(end) { @move_to(end) } else { @climb() }
       }
     }
@@ -111,17 +112,17 @@ pub fn Sweep.advance(edit self, next: Next) -> Bool {
 }
 
 spec fn Sweep.is_past(self, earlier: Sweep) -> Bool {
-  (@level, @stretch, @packed_in_stretch)
-    > (earlier.level, earlier.stretch, earlier.packed_in_stretch)
+  (@level, @stretch, @visited_in_stretch)
+    > (earlier.level, earlier.stretch, earlier.visited_in_stretch)
 }
 
 fn Sweep.move_to(edit self, key: Int) {
-  claim if @fences.get(old @stretch) is some(end) and key >= end { @packed_in_stretch == 0 }
+  claim if @fences.get(old @stretch) is some(end) and key >= end { @visited_in_stretch == 0 }
 
   @key = key
   while @fences.get(@stretch) is some(end) and key >= end {
     @stretch += 1
-    @packed_in_stretch = 0
+    @visited_in_stretch = 0
   }
 }
 
@@ -129,5 +130,5 @@ fn Sweep.climb(edit self) {
   @level += 1
   @key = Int.min_value()
   @stretch = 0
-  @packed_in_stretch = 0
+  @visited_in_stretch = 0
 }

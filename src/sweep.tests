@@ -18,7 +18,7 @@ test "left to itself, a sweep needs at most half of its allowance, and skips not
     loop {
       next = packing.pack_page(edit pager, root, sweep.level, sweep.key, 120)
       if not sweep.advance(next) { break }
-      expect 2 * sweep.packed_in_stretch <= sweep.allowance
+      expect 2 * sweep.visited_in_stretch <= sweep.allowance
       if next is :key(key) { expect sweep.key == key }
     }
   })
@@ -45,7 +45,7 @@ test "left to itself, so does a sweep that spreads" (seed: u64) {
     while sweep.level == 0 {
       next = packing.spread_leaf(edit pager, root, sweep.key, 60) else panic("there are pages")
       if not sweep.advance(next) { break }
-      expect 2 * sweep.packed_in_stretch <= sweep.allowance
+      expect 2 * sweep.visited_in_stretch <= sweep.allowance
       if next is :key(key) { expect sweep.key == key }
     }
   })

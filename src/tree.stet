@@ -17,8 +17,10 @@ pub const too_deep = "is deeper than any tree can be"
 pub data KeyRange { first: Int = Int.min_value(), last: Int = Int.max_value() }
 
 // The way from the root to a leaf. `next_key` is where the following leaf's range begins.
-pub data Route { turns: List<Turn>, leaf: PageId, next_key: Int? }
-pub data Turn { parent: PageId, position: Size, child: PageId }
+pub data Route { edges: List<Edge>, leaf: PageId, next_key: Int? }
+
+// A branch, and its child at `position`.
+pub data Edge { parent: PageId, position: Size, child: PageId }
 
 pub fn create(edit pager: Pager) -> PageId { pager.add(:leaf([])) }
 
@@ -101,21 +103,21 @@ pub fn destroy(edit pager: Pager, root: PageId) {
 }
 
 pub fn route_to(edit pager: Pager, root: PageId, key: Int) -> Route {
-  var turns = List<Turn>(), id = root, next_key: Int? = none
+  var edges = List<Edge>(), id = root, next_key: Int? = none
   for _ in 0..max_height {
-    next_turn: Turn? = pager.look(id, page => match page {
+    next_edge: Edge? = pager.look(id, page => match page {
       :leaf(_) => none
       :branch(branch) => {
         position = node.child_for(branch, key)
         if branch.keys.get(position) is some(separator) { next_key = separator }
-        Turn { parent: id, position, child: branch.children[position] }
+        Edge { parent: id, position, child: branch.children[position] }
       }
       else => fail damaged(id, not_node)
     })
 
-    turn = next_turn else return Route { turns, leaf: id, next_key }
-    turns.push(turn)
-    id = turn.child
+    edge = next_edge else return Route { edges, leaf: id, next_key }
+    edges.push(edge)
+    id = edge.child
   }
 
   fail damaged(id, too_deep)
@@ -126,24 +128,24 @@ fn rebalance(edit pager: Pager, root: PageId, route: Route, is_append: Bool) {
   // After an append, a leaf gives up only its new row, so that a table that's loaded in order has
   // full leaves.
   cut: node.Cut = if is_append { :before_last_row } else { :middle }
-  for turn in reverse route.turns {
-    match fill(edit pager, turn.child) {
-      :overfull => split_child(edit pager, turn, cut)
-      :under_half if not is_append => merge_child(edit pager, turn)
+  for edge in reverse route.edges {
+    match fullness_of(edit pager, edge.child) {
+      :overfull => split_child(edit pager, edge, cut)
+      :under_half if not is_append => merge_child(edit pager, edge)
       :under_half | :enough => return
     }
   }
 
-  match fill(edit pager, root) {
+  match fullness_of(edit pager, root) {
     :overfull => add_level(edit pager, root, cut)
     :under_half => drop_spare_level(edit pager, root)
     :enough => {}
   }
 }
 
-fn fill(edit pager: Pager, id: PageId) -> node.Fill {
+fn fullness_of(edit pager: Pager, id: PageId) -> node.Fullness {
   page_size = pager.page_size
-  pager.look(id, page => node.fill(page, page_size)) else fail damaged(id, not_node)
+  pager.look(id, page => node.fullness(page, page_size)) else fail damaged(id, not_node)
 }
 
 // Moves all but the first `count` of a leaf's rows to a new leaf. Returns false, and changes
@@ -153,19 +155,19 @@ pub fn split_leaf(edit pager: Pager, root: PageId, route: Route, count: Size) ->
 
   room = max_children(pager.page_size)
   var splits: Size = 1
-  for turn in reverse route.turns {
-    if pager.look(turn.parent, node.sizes).size < room { break }
+  for edge in reverse route.edges {
+    if pager.look(edge.parent, node.sizes).size < room { break }
     splits += 1
   }
 
   // Each split takes a page, and the root's takes two.
-  is_root_split = splits > route.turns.size
+  is_root_split = splits > route.edges.size
   if pager.space().free_count < splits + Int(is_root_split) { return false }
-  turns = route.turns.last_items(splits)
-  for at, turn in reverse turns {
-    invariant takes_at_most(turns.size - at, (old pager).space(), pager.space())
+  edges = route.edges.last_items(splits)
+  for at, edge in reverse edges {
+    invariant takes_at_most(edges.size - at, (old pager).space(), pager.space())
 
-    split_child(edit pager, turn, :after_rows(count))
+    split_child(edit pager, edge, :after_rows(count))
   }
 
   if is_root_split { add_level(edit pager, root, :after_rows(count)) }
@@ -178,25 +180,25 @@ spec fn takes_at_most(pages: Int, before: Space, after: Space) -> Bool {
     or (after.page_count == before.page_count and after.free_count >= before.free_count - pages)
 }
 
-fn split_child(edit pager: Pager, turn: Turn, cut: node.Cut) {
+fn split_child(edit pager: Pager, edge: Edge, cut: node.Cut) {
   claim takes_at_most(1, (old pager).space(), pager.space())
 
-  split = pager.change(turn.child, (edit page) => node.split(edit page, cut))
+  split = pager.change(edge.child, (edit page) => node.split(edit page, cut))
   upper = pager.add(take split.upper)
-  pager.change(turn.parent, (edit page) => {
-    :branch(branch) = edit page else panic("a turn is made at a branch")
-    branch.keys.insert(turn.position, split.separator)
-    branch.children.insert(turn.position + 1, upper)
+  pager.change(edge.parent, (edit page) => {
+    :branch(branch) = edit page else panic("an edge begins at a branch")
+    branch.keys.insert(edge.position, split.separator)
+    branch.children.insert(edge.position + 1, upper)
   })
 }
 
 // Joins a node with its neighbor. If they don't fit in one page, they share two evenly.
-pub fn merge_child(edit pager: Pager, turn: Turn) {
+pub fn merge_child(edit pager: Pager, edge: Edge) {
   claim pager.space().page_count == (old pager).space().page_count
 
-  position = max(turn.position - 1, 0)
-  (lower, separator, upper) = pager.change(turn.parent, (edit page) => {
-    :branch(branch) = edit page else panic("a turn is made at a branch")
+  position = max(edge.position - 1, 0)
+  (lower, separator, upper) = pager.change(edge.parent, (edit page) => {
+    :branch(branch) = edit page else panic("an edge begins at a branch")
     (branch.children[position], branch.keys.remove(position), branch.children.remove(position + 1))
   })
 
@@ -206,8 +208,8 @@ pub fn merge_child(edit pager: Pager, turn: Turn) {
     fail damaged(upper, not_like_neighbor)
   }
 
-  if fill(edit pager, lower) is :overfull {
-    split_child(edit pager, Turn { parent: turn.parent, position, child: lower }, :middle)
+  if fullness_of(edit pager, lower) is :overfull {
+    split_child(edit pager, Edge { parent: edge.parent, position, child: lower }, :middle)
   }
 }
 
@@ -216,7 +218,7 @@ fn add_level(edit pager: Pager, root: PageId, cut: node.Cut) {
 
   child = pager.add(pager.fetch(root))
   pager.change(root, (edit page) => page = :branch(Branch { keys: [], children: [child] }))
-  split_child(edit pager, Turn { parent: root, position: 0, child }, cut)
+  split_child(edit pager, Edge { parent: root, position: 0, child }, cut)
 }
 
 // Replaces a root that has only one child with that child.
