@@ -1,5 +1,5 @@
 // What a B+tree does within one node, which is a leaf or a branch. None of this touches the file.
-import ./layout { PageSize, capacity }
+import ./layout { PageId, PageSize, capacity }
 import ./page { Branch, Page, Row }
 import ./page_format { max_children, row_bytes }
 
@@ -34,6 +34,18 @@ pub fn sizes(page: Page) -> List<Size> {
 // Returns the position of the child whose range has this key.
 pub fn child_for(branch: Branch, key: Int) -> Size {
   branch.keys.partition_point(separator => separator <= key)
+}
+
+// Adds a child whose range begins at `separator`. It can't be the first.
+pub fn insert_child(edit branch: Branch, position: Size, separator: Int, child: PageId) {
+  branch.keys.insert(position - 1, separator)
+  branch.children.insert(position, child)
+}
+
+// Removes a child and the key before it, or after it if it's the first. Returns that key.
+pub fn remove_child(edit branch: Branch, position: Size) -> Int {
+  _ = branch.children.remove(position)
+  branch.keys.remove(max(position - 1, 0))
 }
 
 // Puts a row in its place among a leaf's rows, and returns the one that had its key.

@@ -4,20 +4,19 @@
 // the fewest pages, and only changes the levels above. So the leaves, which are level 0, go first.
 import ./layout { PageId, capacity }
 import ./node
-import ./page { Branch, Page, damaged }
+import ./page { Branch, damaged }
 import ./page_format { max_children }
 import ./pager { Pager }
-import ./tree { Edge }
+import ./tree { Edge, Neighbors }
 
 // Where the packing goes on. A key stays good between transactions, which a page's number doesn't.
 pub type Next = key(Int) | level_above | nothing
 
-// Two nodes that are side by side on a level, though they may have different parents.
+// Two neighbors, which may have different parents.
 data Pair {
-  lower: PageId,
-  upper: PageId,
+  nodes: Neighbors,
   edges: List<Edge>,  // The way to the upper node.
-  boundary: Boundary,
+  fork: Size,         // The depth at which that way parts from the lower node's.
 }
 
 // Where a node's range ends. `separator` is the key that follows the edge at `depth`.
@@ -33,22 +32,22 @@ pub fn pack_page(edit pager: Pager, root: PageId, level: Size, key: Int, share: 
   edges = edges_to(edit pager, root, level, key)
   if edges.is_empty() { return :nothing }
   pair = pair_from(edit pager, edges) else return :level_above
-  lower_sizes = pager.look(pair.lower, node.sizes)
-  sizes = lower_sizes + pager.look(pair.upper, node.sizes)
+  lower_sizes = pager.look(pair.nodes.lower, node.sizes)
+  sizes = lower_sizes + pager.look(pair.nodes.upper, node.sizes)
   room = if level == 0 { share } else { max_children(pager.page_size) }
   var count = max(fitting(sizes, room), lower_sizes.size)
   if count == sizes.size {
     absorb(edit pager, root, pair)
-    return :key(pair.boundary.separator)
+    return :key(pair.nodes.separator)
   }
 
   // A branch needs two children. The last on its level keeps them, and any other borrows.
   has_to_borrow = level > 0 and count == sizes.size - 1
   if has_to_borrow and boundary_after(edit pager, pair.edges) is none { count -= 1 }
-  if count == lower_sizes.size { return :key(pair.boundary.separator) }
+  if count == lower_sizes.size { return :key(pair.nodes.separator) }
   separator = divide(edit pager, pair, count)
   if has_to_borrow and pair_from(edit pager, pair.edges) is some(next) {
-    if pager.look(next.upper, node.sizes).size > 2 {
+    if pager.look(next.nodes.upper, node.sizes).size > 2 {
       _ = divide(edit pager, next, 2)
     } else {
       absorb(edit pager, root, next)
@@ -71,7 +70,7 @@ pub fn spread_leaf(edit pager: Pager, root: PageId, key: Int, share: Size) -> Ne
   count = fitting(sizes, share)
   if count == sizes.size { return pack_page(edit pager, root, 0, key, share) }
   if pair_from(edit pager, route.edges) is some(pair) {
-    room = capacity(pager.page_size) - pager.look(pair.upper, node.sizes).sum()
+    room = capacity(pager.page_size) - pager.look(pair.nodes.upper, node.sizes).sum()
     if sizes[count..].sum() <= room { return :key(divide(edit pager, pair, count)) }
   }
 
@@ -122,15 +121,14 @@ fn pair_from(edit pager: Pager, lower_edges: [Edge]) -> Pair? {
     id = child
   }
 
-  pair = Pair { lower: lower_edges[lower_edges.size - 1].child, upper: id, edges, boundary }
-  if pair.lower == pair.upper { fail damaged(pair.lower, "is pointed to twice") }
+  nodes = Neighbors(lower_edges[lower_edges.size - 1].child, boundary.separator, id)
 
   // A page that lost a write may have keys that are now its neighbor's. Packing those would hide
   // good rows, or bring back old ones.
-  end = boundary_after(edit pager, pair.edges)?.separator
-  check_keys(edit pager, pair.lower, Int.min_value(), boundary.separator)
-  check_keys(edit pager, pair.upper, boundary.separator, end)
-  pair
+  end = boundary_after(edit pager, edges)?.separator
+  check_keys(edit pager, nodes.lower, Int.min_value(), nodes.separator)
+  check_keys(edit pager, nodes.upper, nodes.separator, end)
+  Pair { nodes, edges, fork: boundary.depth }
 }
 
 // Fails unless the page is a node whose keys are from `low` up to, but not including, `high`.
@@ -154,12 +152,12 @@ fn keys_of(edit pager: Pager, id: PageId) -> List<Int> {
 fn divide(edit pager: Pager, pair: Pair, count: Size) -> Int {
   claim pager.space().page_count == (old pager).space().page_count
 
-  upper_page = pager.change(pair.upper, (edit page) => replace(edit page, :blank))
-  join(edit pager, pair, upper_page)
+  upper_page = pager.change(pair.nodes.upper, (edit page) => replace(edit page, :blank))
+  tree.join(edit pager, pair.nodes, upper_page)
   node.Split { separator, upper } =
-    pager.change(pair.lower, (edit page) => node.split_at(edit page, count))
+    pager.change(pair.nodes.lower, (edit page) => node.split_at(edit page, count))
 
-  pager.change(pair.upper, (edit page) => page = upper)
+  pager.change(pair.nodes.upper, (edit page) => page = upper)
   set_separator(edit pager, pair, separator)
   separator
 }
@@ -168,11 +166,10 @@ fn divide(edit pager: Pager, pair: Pair, count: Size) -> Int {
 fn absorb(edit pager: Pager, root: PageId, pair: Pair) {
   claim pager.space().page_count == (old pager).space().page_count
 
-  join(edit pager, pair, pager.remove(pair.upper))
+  tree.join(edit pager, pair.nodes, pager.remove(pair.nodes.upper))
   edge = pair.edges[pair.edges.size - 1]
-  removed_key = change_branch(edit pager, edge.parent, (edit branch) => {
-    _ = branch.children.remove(edge.position)
-    branch.keys.remove(max(edge.position - 1, 0))
+  removed_key = tree.change_parent(edit pager, edge, (edit branch) => {
+    node.remove_child(edit branch, edge.position)
   })
 
   // If that was its first child, the parent's range now begins with the second.
@@ -186,29 +183,14 @@ fn absorb(edit pager: Pager, root: PageId, pair: Pair) {
   tree.drop_spare_level(edit pager, root)
 }
 
-fn join(edit pager: Pager, pair: Pair, take upper_page: Page) {
-  separator = pair.boundary.separator
-  if not pager.change(pair.lower, (edit page) => node.join(edit page, separator, upper_page)) {
-    fail damaged(pair.upper, tree.not_like_neighbor)
-  }
-}
-
 fn set_separator(edit pager: Pager, pair: Pair, separator: Int) {
-  change_branch(edit pager, pair.edges[pair.boundary.depth].parent, (edit branch) => {
-    branch.keys[pair.boundary.position] = separator
-  })
+  edge = pair.edges[pair.fork]
+  tree.change_parent(edit pager, edge, (edit branch) => branch.keys[edge.position - 1] = separator)
 }
 
 fn look_at_branch<R: Owned>(edit pager: Pager, id: PageId, inspect: fn(Branch) -> R) -> R {
   pager.look(id, page => {
     :branch(branch) = page else fail damaged(id, tree.not_like_neighbor)
     inspect(branch)
-  })
-}
-
-fn change_branch<R: Owned>(edit pager: Pager, id: PageId, update: fn(edit Branch) -> R) -> R {
-  pager.change(id, (edit page) => {
-    :branch(branch) = edit page else panic("an edge begins at a branch")
-    update(edit branch)
   })
 }

@@ -3,7 +3,7 @@ import random
 import system { FakeDisk }
 import ./audit
 import ./data_file
-import ./page { Damaged, Row }
+import ./page { Damaged, Page, Row }
 import ./page_format
 import ./pager { changing, reading }
 import ./shapes { Rows, add_ragged_table, fewest_pages, pages_from, rows_of }

@@ -22,6 +22,18 @@ pub data Route { edges: List<Edge>, leaf: PageId, next_key: Int? }
 // A branch, and its child at `position`.
 pub data Edge { parent: PageId, position: Size, child: PageId }
 
+// Two nodes that are side by side on a level, and the key at which the upper one's range begins.
+pub type Neighbors {
+  pub readonly lower: PageId,
+  pub readonly separator: Int,
+  pub readonly upper: PageId,
+}
+
+pub fn Neighbors.new(lower: PageId, separator: Int, upper: PageId) -> Neighbors {
+  if lower == upper { fail damaged(lower, "is pointed to twice") }
+  Neighbors { lower, separator, upper }
+}
+
 pub fn create(edit pager: Pager) -> PageId { pager.add(:leaf([])) }
 
 // Passes on the key and value of each row in the range, in order.
@@ -54,8 +66,7 @@ pub fn put(edit pager: Pager, root: PageId, key: Int, bytes: [u8]) {
   route = route_to(edit pager, root, key)
   value = values.save(edit pager, bytes)
   var is_append = false
-  replaced = pager.change(route.leaf, (edit page) => {
-    :leaf(rows) = edit page else panic("a route ends at a leaf")
+  replaced = change_leaf(edit pager, route, (edit rows) => {
     is_append = route.next_key is none and rows.last() is some(last) and last.key < key
     node.put_row(edit rows, Row { key, value })
   })
@@ -78,8 +89,7 @@ pub fn delete(edit pager: Pager, root: PageId, range: KeyRange) -> Int {
 }
 
 fn delete_in_leaf(edit pager: Pager, root: PageId, route: Route, range: KeyRange) -> Size {
-  removed = pager.change(route.leaf, (edit page) => {
-    :leaf(rows) = edit page else panic("a route ends at a leaf")
+  removed = change_leaf(edit pager, route, (edit rows) => {
     node.remove_rows(edit rows, range.first, range.last)
   })
 
@@ -185,10 +195,8 @@ fn split_child(edit pager: Pager, edge: Edge, cut: node.Cut) {
 
   split = pager.change(edge.child, (edit page) => node.split(edit page, cut))
   upper = pager.add(take split.upper)
-  pager.change(edge.parent, (edit page) => {
-    :branch(branch) = edit page else panic("an edge begins at a branch")
-    branch.keys.insert(edge.position, split.separator)
-    branch.children.insert(edge.position + 1, upper)
+  change_parent(edit pager, edge, (edit branch) => {
+    node.insert_child(edit branch, edge.position + 1, split.separator, upper)
   })
 }
 
@@ -197,19 +205,28 @@ pub fn merge_child(edit pager: Pager, edge: Edge) {
   claim pager.space().page_count == (old pager).space().page_count
 
   position = max(edge.position - 1, 0)
-  (lower, separator, upper) = pager.change(edge.parent, (edit page) => {
-    :branch(branch) = edit page else panic("an edge begins at a branch")
-    (branch.children[position], branch.keys.remove(position), branch.children.remove(position + 1))
-  })
+  (lower, upper, separator) = change_parent(
+    edit pager,
+    edge,
+    (edit branch) => (
+      branch.children[position],
+      branch.children[position + 1],
+      node.remove_child(edit branch, position + 1),
+    ),
+  )
 
-  if lower == upper { fail damaged(lower, "is pointed to twice") }
-  upper_page = pager.remove(upper)
-  if not pager.change(lower, (edit page) => node.join(edit page, separator, upper_page)) {
-    fail damaged(upper, not_like_neighbor)
-  }
-
+  neighbors = Neighbors(lower, separator, upper)
+  join(edit pager, neighbors, pager.remove(upper))
   if fullness_of(edit pager, lower) is :overfull {
     split_child(edit pager, Edge { parent: edge.parent, position, child: lower }, :middle)
+  }
+}
+
+// Adds what was in the upper node to the lower, which may leave that overfull.
+pub fn join(edit pager: Pager, neighbors: Neighbors, take upper_page: Page) {
+  separator = neighbors.separator
+  if not pager.change(neighbors.lower, (edit page) => node.join(edit page, separator, upper_page)) {
+    fail damaged(neighbors.upper, not_like_neighbor)
   }
 }
 
@@ -229,4 +246,18 @@ pub fn drop_spare_level(edit pager: Pager, root: PageId) {
 
   child_page = pager.remove(only_child else return)
   pager.change(root, (edit page) => page = child_page)
+}
+
+fn change_leaf<R: Owned>(edit pager: Pager, route: Route, update: fn(edit List<Row>) -> R) -> R {
+  pager.change(route.leaf, (edit page) => {
+    :leaf(rows) = edit page else panic("a route ends at a leaf")
+    update(edit rows)
+  })
+}
+
+pub fn change_parent<R: Owned>(edit pager: Pager, edge: Edge, update: fn(edit Branch) -> R) -> R {
+  pager.change(edge.parent, (edit page) => {
+    :branch(branch) = edit page else panic("an edge begins at a branch")
+    update(edit branch)
+  })
 }
