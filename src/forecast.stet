@@ -22,8 +22,8 @@ pub fn of(pager: Pager, only: Str?, fill: FillPercent) -> Forecast {
   space = pager.space()
   var measured = List<MeasuredTable>()
   var uncounted = layout.movable_pages_in(pager.page_size, space.page_count) - space.free_count
-  for (name, root) in tables.roots(pager, only) {
-    table = measure(pager, name, root, fill, uncounted)
+  for listing in tables.list(pager, only) {
+    table = measure(pager, listing.name, listing.root_to_read(), fill, uncounted)
     uncounted -= table.tree.now + table.value_pages
     measured.push(table)
   }

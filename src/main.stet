@@ -28,8 +28,7 @@ import ./tree { KeyRange }
 claim never uses data_file.DataFile.skip_journal_for except [pager.Pager.add]
 
 // Only a read may use a root that the map hasn't confirmed.
-claim never uses tables.root_of except [get, scan]
-claim never uses tables.roots except [tables.names, forecast.of, repack.Job.new]
+claim never uses tables.Listing.root_to_read except [get, scan, forecast.of, repack.Job.new]
 
 // Only these functions write in place or cut a file, so no command can go around the journal.
 claim never uses io.File.write_at except [data_file.DataFile.write, data_file.undo]
@@ -94,13 +93,13 @@ fn as_given(name: [u8]) -> List<u8> { system.raw_name_bytes(name.utf8_lossy()) }
 
 fn put(store: Path, name: Str, key: Int, value: [u8]) {
   changing(store, (edit pager) => {
-    root = tables.root_to_change(edit pager, name)
+    root = tables.named(pager, name).root_to_change(edit pager)
     tree.put(edit pager, root, key, value)
   })
 }
 
 fn get(store: Path, name: Str, key: Int) {
-  found = reading(store, pager => tree.get(pager, tables.root_of(pager, name), key))
+  found = reading(store, pager => tree.get(pager, tables.named(pager, name).root_to_read(), key))
   print_line(found else fail NoSuchRow { key })
 }
 
@@ -115,7 +114,7 @@ fn load(store: Path, name: Str) {
   // In this order, each leaf is written once. The sort is stable, so a key's last line wins.
   rows.sort_by_int(row => row.key)
   changing(store, (edit pager) => {
-    root = tables.root_to_change(edit pager, name)
+    root = tables.named(pager, name).root_to_change(edit pager)
     for row in rows { tree.put(edit pager, root, row.key, row.value) }
   })
 
@@ -126,7 +125,7 @@ fn scan(store: Path, name: Str, bounds: Scan) {
   range = KeyRange { first: bounds.from else Int.min_value(), last: bounds.to else Int.max_value() }
   var line = List<u8>()
   spool.printing((edit output) => reading(store, pager => {
-    tree.scan(pager, tables.root_of(pager, name), range, (key, value) => {
+    tree.scan(pager, tables.named(pager, name).root_to_read(), range, (key, value) => {
       line.clear()
       row_text.put_row(edit line, key, value)
       line.push('\n')
@@ -138,7 +137,7 @@ fn scan(store: Path, name: Str, bounds: Scan) {
 fn delete(store: Path, name: Str, ranges: [KeyRange]) {
   var count = 0
   changing(store, (edit pager) => {
-    root = tables.root_to_change(edit pager, name)
+    root = tables.named(pager, name).root_to_change(edit pager)
     for range in ranges { count += tree.delete(edit pager, root, range) }
   })
 

@@ -14,7 +14,7 @@ with Fs, Disk, FileInfo, FileControl = FakeDisk.new()
 
 // Packs the table t, and calls `after_each` between one page and the next.
 fn pack_table<E>(edit pager: Pager, after_each: fn(edit Pager) fails E) {
-  root = tables.root_to_change(edit pager, "t")
+  root = tables.named(pager, "t").root_to_change(edit pager)
   var level: Size = 0, key = Int.min_value()
   loop {
     match pack_page(edit pager, root, level, key, 120) {
@@ -97,7 +97,7 @@ test "a leaf with a key that's outside its range isn't packed" {
 fn spread(share: Size) -> Bool {
   var next: Next? = :key(Int.min_value())
   changing("db", cache_bytes: 0, (edit pager) => {
-    root = tables.root_to_change(edit pager, "t")
+    root = tables.named(pager, "t").root_to_change(edit pager)
     while next is some(:key(key)) {
       next = spread_leaf(edit pager, root, key, share)
       pager.make_room()

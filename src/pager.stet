@@ -102,8 +102,8 @@ pub fn Pager.header(self) -> Header {
 }
 
 // Returns a copy of a page, and doesn't cache it. This suits a page that's read only once. Its
-// pointers aren't checked, so a change has to `look` at the page before it relies on them.
-// A page of the map is as it was at the last commit.
+// pointers aren't checked, so a change has to `look` at the page or `confirm` it before it relies
+// on them. A page of the map is as it was at the last commit.
 pub fn Pager.fetch(self, id: PageId) -> Page {
   if @dirty.get(id) is some(page) { return page }
   if @clean.get(id) is some(page) { return page }
@@ -135,6 +135,11 @@ fn Pager.load(edit self, id: PageId) -> Page {
   page = @fetch(id)
   @map.check_owns(@file, id, page.pointers())
   page
+}
+
+// Fails unless a change may rely on this page's pointers.
+pub fn Pager.confirm(edit self, id: PageId) {
+  if not @dirty.has(id) and not @clean.has(id) { @clean[id] = @load(id) }
 }
 
 // Passes a page to `inspect`, and keeps it in the cache.

@@ -46,7 +46,8 @@ pub type Job {
 
 // Begins a repack of every table, or of just the one that's named.
 pub fn Job.new(pager: Pager, only: Str?, fill: FillPercent) -> Job {
-  sweeps = tables.roots(pager, only).reversed().map(((name, root)) => Sweep(pager, name, root))
+  sweeps =
+    tables.list(pager, only).reversed().map(table => Sweep(pager, table.name, table.root_to_read()))
   to_survey: List<Sweep> = if fill < 100 { sweeps } else { [] }
   surveys = to_survey.map(_ => Survey(pager.page_size, fill))
   share = layout.leaf_share(pager.page_size, fill)
@@ -236,5 +237,6 @@ fn visit(edit pager: Pager, root: PageId, sweep: Sweep, share: Size) -> Next? {
 
 // Each table takes at least one of the step's pages, so it can't reach more than these.
 fn roots_for(edit pager: Pager, sweeps: [Sweep], max_pages: Size) -> Map<List<u8>, PageId> {
-  tables.roots_to_change(edit pager, Set.of(sweeps.last_items(max_pages).map(sweep => sweep.table)))
+  found = tables.among(pager, Set.of(sweeps.last_items(max_pages).map(sweep => sweep.table)))
+  Map.of_pairs(found.map((name, table) => (copy name, table.root_to_change(edit pager))))
 }

@@ -37,7 +37,7 @@ data Contents { rows: List<Rows>, pages: List<Int>, free_pages: Int }
 fn contents() -> Contents {
   reading("db", pager => {
     audit.verify(pager)
-    roots = tables.roots(pager, none).map(table => table.1)
+    roots = tables.list(pager).map(table => table.root_to_read())
     Contents {
       rows: roots.map(root => rows_of(pager, root)),
       pages: roots.map(root => pages_from(pager, root)),
@@ -212,14 +212,14 @@ test "a step reads only a few pages of a large table that has nothing to pack" {
 
 fn put_rows(name: Str, first: Int, count: Int, size: Size = 30) {
   changing("db", (edit pager) => {
-    root = tables.root_to_change(edit pager, name)
+    root = tables.named(pager, name).root_to_change(edit pager)
     for key in first..first + count { tree.put(edit pager, root, key, List.filled(size, 'x')) }
   })
 }
 
 fn delete_rows(name: Str, keys: [Int]) {
   changing("db", (edit pager) => {
-    root = tables.root_to_change(edit pager, name)
+    root = tables.named(pager, name).root_to_change(edit pager)
     for key in keys {
       _ = tree.delete(edit pager, root, tree.KeyRange { first: key, last: key })
     }
@@ -400,7 +400,7 @@ fn create_any_store(edit rng: random.Rng) -> Int {
     "db",
     (edit pager) => for name in table_names[rng.below(3)..] {
       tables.create(edit pager, name)
-      root = tables.root_to_change(edit pager, name)
+      root = tables.named(pager, name).root_to_change(edit pager)
       for key in 0..rng.below(80) {
         tree.put(edit pager, root, key, List.filled(rng.below(page_size * 2 / 3), 'x'))
       }

@@ -46,7 +46,7 @@ test "a survey foresees the leaves that packing and spreading really have" (seed
   changing("db", (edit pager) => {
     add_ragged_table(edit pager, "t", rng.below(30), edit rng)
     shapes.add_free_pages(edit pager, 100)
-    root = tables.root_to_change(edit pager, "t")
+    root = tables.named(pager, "t").root_to_change(edit pager)
     (rows, fill) = (rows_of(pager, root), 50 + rng.below(51))
     var survey = Survey(128, fill)
     survey.add_leaves_of(pager, root)

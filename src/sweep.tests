@@ -12,7 +12,7 @@ test "left to itself, a sweep needs at most half of its allowance, and skips not
   var rng = random.new(seed)
   changing("db", (edit pager) => {
     add_ragged_table(edit pager, "t", rng.below(1200), edit rng)
-    root = tables.root_to_change(edit pager, "t")
+    root = tables.named(pager, "t").root_to_change(edit pager)
     var sweep = Sweep(pager, "t".bytes, root)
     expect sweep.fences.size < max_stretches
     loop {
@@ -30,7 +30,7 @@ test "left to itself, so does a sweep that spreads" (seed: u64) {
   changing("db", (edit pager) => {
     // Full branches leave the allowance nothing to spare, and these rows take three leaves for one.
     tables.create(edit pager, "t")
-    root = tables.root_to_change(edit pager, "t")
+    root = tables.named(pager, "t").root_to_change(edit pager)
     for key in 0..3 * rng.below(1200) {
       tree.put(edit pager, root, key, "x".repeat([25, 30, 35][key % 3]))
     }

@@ -1,6 +1,7 @@
 // The store's tables. Each has a page with its name and its root, in a chain from the header.
+import io
 import ./layout { PageId, header_page }
-import ./page { Table, damaged }
+import ./page { Damaged, Table, damaged }
 import ./pager { Pager }
 import ./tree
 import ./values
@@ -9,11 +10,26 @@ pub const not_table = "should describe a table"
 
 pub type TableError = missing(name: Text) | exists(name: Text)
 
-// A table's page, and the page before it in the chain.
-data Link { previous: PageId, id: PageId, entry: Table }
+// A table, as it was found in the chain. Careful: a shrink may move its pages, so find it again
+// after one.
+pub type Listing {
+  pub readonly name: List<u8>,
+  previous: PageId,  // The page before it in the chain.
+  id: PageId,
+  entry: Table,
+}
+
+// If the disk lost a write of the table's page, this may be another table's root.
+pub fn Listing.root_to_read(self) -> PageId { @entry.root }
+
+// This has the map confirm that the root is the table's.
+pub fn Listing.root_to_change(self, edit pager: Pager) -> PageId {
+  pager.confirm(@id)
+  @entry.root
+}
 
 pub fn create(edit pager: Pager, name: Str) {
-  if find(pager, (other, _) => other == name.bytes) is not none { fail TableError.exists(name) }
+  if Chain(pager).any(table => table.name == name.bytes) { fail TableError.exists(name) }
   root = tree.create(edit pager)
   entry = Table { name: values.save(edit pager, name), root, next: pager.header().first_table }
   id = pager.add(:table(entry))
@@ -21,68 +37,58 @@ pub fn create(edit pager: Pager, name: Str) {
 }
 
 pub fn drop(edit pager: Pager, name: Str) {
-  link = named(pager, name)
-  set_next(edit pager, link.previous, link.entry.next)
-  _ = pager.remove(link.id)
-  values.free(edit pager, link.entry.name)
-  tree.destroy(edit pager, link.entry.root)
+  table = named(pager, name)
+  set_next(edit pager, table.previous, table.entry.next)
+  _ = pager.remove(table.id)
+  values.free(edit pager, table.entry.name)
+  tree.destroy(edit pager, table.entry.root)
 }
 
-// Careful: a shrink may move the root, so look it up again after one.
-pub fn root_of(pager: Pager, name: Str) -> PageId { named(pager, name).entry.root }
-
-// This also has the map confirm that the root is the table's.
-pub fn root_to_change(edit pager: Pager, name: Str) -> PageId {
-  link = named(pager, name)
-  pager.look(link.id, _ => link.entry.root)
+pub fn named(pager: Pager, name: Str) -> Listing {
+  Chain(pager).first_where(table => table.name == name.bytes) else fail TableError.missing(name)
 }
 
-// Does that for several tables in one pass, and leaves out any that don't exist.
-pub fn roots_to_change(edit pager: Pager, wanted: Set<List<u8>>) -> Map<List<u8>, PageId> {
-  var links = Map<List<u8>, Link>()
-  _ = find(pager, (name, link) => {
-    if wanted.has(name) { links[name] = link }
-    links.size == wanted.size
-  })
-
-  for _, link in links {
-    pager.look(link.id, _ => {})
+// Finds several tables in one pass, and leaves out any that don't exist.
+pub fn among(pager: Pager, wanted: Set<List<u8>>) -> Map<List<u8>, Listing> {
+  var found = Map<List<u8>, Listing>()
+  for table in Chain(pager) {
+    if wanted.has(table.name) { found[table.name] = table }
+    if found.size == wanted.size { break }
   }
 
-  Map.of_pairs(links.map((name, link) => (copy name, link.entry.root)))
+  found
 }
 
-// Returns the tables' names, in the order of their bytes.
-pub fn names(pager: Pager) -> List<List<u8>> { roots(pager, none).map(table => table.0) }
-
-// Returns each table's name and root in that order, or just those of the one that's named.
-pub fn roots(pager: Pager, only: Str?) -> List<(List<u8>, PageId)> {
-  if only is some(name) { return [(copy name.bytes, named(pager, name).entry.root)] }
-  var found = List<(List<u8>, PageId)>()
-  _ = find(pager, (name, link) => {
-    found.push((copy name, link.entry.root))
-    false
-  })
-
-  found.sorted()
+// Returns every table, in the order of their names' bytes, or just the one that's named.
+pub fn list(pager: Pager, only: Str? = none) -> List<Listing> {
+  if only is some(name) { return [named(pager, name)] }
+  var found = Chain(pager).list()
+  found.sort_by(table => (table.name[..], table.entry.root))
+  found
 }
 
-fn named(pager: Pager, name: Str) -> Link {
-  find(pager, (other, _) => other == name.bytes) else fail TableError.missing(name)
+pub fn names(pager: Pager) -> List<List<u8>> { list(pager).map(table => table.name) }
+
+// Goes through the tables, from the newest to the oldest.
+type Chain { pager: read Pager, previous: PageId, upcoming: PageId?, count: Int = 0 }
+
+fn Chain.new(pager: Pager) -> Chain {
+  Chain { pager, previous: header_page, upcoming: pager.header().first_table }
 }
 
-fn find(pager: Pager, is_wanted: fn([u8], Link) -> Bool) -> Link? {
-  var previous: PageId = header_page, next = pager.header().first_table
-  for _ in 0..pager.space().page_count {
-    id = try next
-    :table(entry) = pager.fetch(id) else fail damaged(id, not_table)
-    link = Link { previous, id, entry }
-    if is_wanted(values.read(pager, link.entry.name), link) { return link }
-    previous = id
-    next = link.entry.next
+Chain is Iterator {
+  fn next(edit self) -> Listing? fails io.Error | Damaged {
+    if @count == @pager.space().page_count {
+      fail damaged(@previous, "is in a chain of tables that never ends")
+    }
+
+    id = try @upcoming
+    :table(entry) = @pager.fetch(id) else fail damaged(id, not_table)
+    @count += 1
+    @upcoming = entry.next
+    previous = replace(edit @previous, id)
+    Listing { name: values.read(@pager, entry.name), previous, id, entry }
   }
-
-  fail damaged(previous, "is in a chain of tables that never ends")
 }
 
 fn set_next(edit pager: Pager, id: PageId, next: PageId?) {
