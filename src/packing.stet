@@ -12,6 +12,9 @@ import ./tree { Edge, Neighbors }
 // Where the packing goes on. A key stays good between transactions, which a page's number doesn't.
 pub type Next = key(Int) | level_above | nothing
 
+// If too few pages are free to spread a leaf, nothing has been changed.
+pub type Outcome = done(Next) | too_few_pages
+
 // Two neighbors, which may have different parents.
 data Pair {
   nodes: Neighbors,
@@ -58,9 +61,8 @@ pub fn pack_page(edit pager: Pager, root: PageId, level: Size, key: Int, share: 
 }
 
 // Leaves just the rows that fit in `share` bytes in the leaf that has this key. Any others go to
-// the next leaf, or else to a new one. Returns none, and changes nothing, if too few pages are
-// free.
-pub fn spread_leaf(edit pager: Pager, root: PageId, key: Int, share: Size) -> Next? {
+// the next leaf, or else to a new one.
+pub fn spread_leaf(edit pager: Pager, root: PageId, key: Int, share: Size) -> Outcome {
   proved require layout.is_share_for(pager.page_size, share)
 
   claim pager.space().page_count == (old pager).space().page_count
@@ -68,14 +70,18 @@ pub fn spread_leaf(edit pager: Pager, root: PageId, key: Int, share: Size) -> Ne
   route = tree.route_to(edit pager, root, key)
   sizes = pager.look(route.leaf, node.sizes)
   count = fitting(sizes, share)
-  if count == sizes.size { return pack_page(edit pager, root, 0, key, share) }
+  if count == sizes.size { return :done(pack_page(edit pager, root, 0, key, share)) }
   if pair_from(edit pager, route.edges) is some(pair) {
     room = capacity(pager.page_size) - pager.look(pair.nodes.upper, node.sizes).sum()
-    if sizes[count..].sum() <= room { return :key(divide(edit pager, pair, count)) }
+    if sizes[count..].sum() <= room { return :done(:key(divide(edit pager, pair, count))) }
   }
 
   separator = keys_of(edit pager, route.leaf)[count]
-  if tree.split_leaf(edit pager, root, route, count) { :key(separator) } else { none }
+  if tree.split_leaf(edit pager, root, route, count) {
+    :done(:key(separator))
+  } else {
+    :too_few_pages
+  }
 }
 
 // Returns how many of these rows or children, from the first on, fit in one page.

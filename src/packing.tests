@@ -95,16 +95,16 @@ test "a leaf with a key that's outside its range isn't packed" {
 
 // Spreads the table t, and returns false if it runs out of free pages.
 fn spread(share: Size) -> Bool {
-  var next: Next? = :key(Int.min_value())
+  var outcome: Outcome = :done(:key(Int.min_value()))
   changing("db", cache_bytes: 0, (edit pager) => {
     root = tables.named(pager, "t").root_to_change(edit pager)
-    while next is some(:key(key)) {
-      next = spread_leaf(edit pager, root, key, share)
+    while outcome is :done(:key(key)) {
+      outcome = spread_leaf(edit pager, root, key, share)
       pager.make_room()
     }
   })
 
-  next is not none
+  outcome is not :too_few_pages
 }
 
 fn add_free_pages(count: Size) {

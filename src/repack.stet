@@ -4,7 +4,7 @@
 // file may not grow, so it surveys the tables first, and then spreads with what packing has freed.
 import ./layout { FillPercent, PageId, PageSize }
 import ./node
-import ./packing { Next }
+import ./packing { Next, Outcome }
 import ./pager { Pager, changing, default_cache_bytes }
 import ./plan
 import ./shrink
@@ -200,13 +200,13 @@ fn pack(
   roots = roots_for(edit pager, sweeps, max_pages)
   for _ in 0..max_pages {
     edit sweep = sweeps.last() else break
-    outcome: Next? = if roots.get(sweep.table) is some(root) {
+    outcome: Outcome = if roots.get(sweep.table) is some(root) {
       visit(edit pager, root, sweep, share)
     } else {
-      Next.nothing  // The table has been dropped.
+      :done(:nothing)  // The table has been dropped.
     }
 
-    if outcome is some(next) {
+    if outcome is :done(next) {
       if not sweep.advance(next) { _ = sweeps.pop() }
     } else if sweep.detour_to_branches() is some(branches) {
       sweeps.push(branches)
@@ -221,8 +221,8 @@ fn pack(
   pager.space().free_count - free_before
 }
 
-// Packs or spreads the page that the sweep has come to. Returns none if too few pages are free.
-fn visit(edit pager: Pager, root: PageId, sweep: Sweep, share: Size) -> Next? {
+// Packs or spreads the page that the sweep has come to.
+fn visit(edit pager: Pager, root: PageId, sweep: Sweep, share: Size) -> Outcome {
   proved require layout.is_share_for(pager.page_size, share)
 
   claim packing.pack_page.calls.size <= 1
@@ -231,7 +231,7 @@ fn visit(edit pager: Pager, root: PageId, sweep: Sweep, share: Size) -> Next? {
   if sweep.task is :spread and sweep.level == 0 {
     packing.spread_leaf(edit pager, root, sweep.key, share)
   } else {
-    packing.pack_page(edit pager, root, sweep.level, sweep.key, share)
+    :done(packing.pack_page(edit pager, root, sweep.level, sweep.key, share))
   }
 }
 

@@ -3,7 +3,7 @@ import system { FakeDisk }
 import ./data_file
 import ./layout { PageId }
 import ./node
-import ./packing { Next }
+import ./packing { Next, Outcome }
 import ./pager { Pager, changing }
 import ./shapes { add_ragged_table, rows_of, rows_per_leaf, rows_per_leaf_at }
 import ./tables
@@ -51,17 +51,17 @@ test "a survey foresees the leaves that packing and spreading really have" (seed
     var survey = Survey(128, fill)
     survey.add_leaves_of(pager, root)
 
-    var next: Next? = :key(Int.min_value())
-    while next is some(:key(key)) {
+    var next: Next = :key(Int.min_value())
+    while next is :key(key) {
       next = packing.pack_page(edit pager, root, 0, key, survey.share)
     }
 
     packed = rows_per_leaf(pager, root)
 
     var most_leaves = packed.size
-    next = :key(Int.min_value())
-    while next is some(:key(key)) {
-      next = packing.spread_leaf(edit pager, root, key, survey.share)
+    var outcome: Outcome = :done(:key(Int.min_value()))
+    while outcome is :done(:key(key)) {
+      outcome = packing.spread_leaf(edit pager, root, key, survey.share)
       most_leaves = max(most_leaves, rows_per_leaf(pager, root).size)
     }
 

@@ -43,7 +43,8 @@ test "left to itself, so does a sweep that spreads" (seed: u64) {
     shapes.add_free_pages(edit pager, 3000)
     var sweep = Sweep(pager, "t".bytes, root).to_spread()
     while sweep.level == 0 {
-      next = packing.spread_leaf(edit pager, root, sweep.key, 60) else panic("there are pages")
+      :done(next) =
+        packing.spread_leaf(edit pager, root, sweep.key, 60) else panic("there are pages")
       if not sweep.advance(next) { break }
       expect 2 * sweep.visited_in_stretch <= sweep.allowance
       if next is :key(key) { expect sweep.key == key }
