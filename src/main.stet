@@ -183,12 +183,12 @@ fn run_repack(store: Path, name: Str?, plan: Repack) {
   if plan.dry_run { return print_forecast(store, name, plan.fill) }
   var job = reading(store, pager => repack.Job(pager, name, plan.fill))
   var total = report_repack_step(store, edit job, plan.pages)
-  while not job.is_finished {
+  while not job.is_finished() {
     pause(store, plan.pause)
     total = total.followed_by(report_repack_step(store, edit job, plan.pages))
   }
 
-  for table in job.unspread.keys().sorted() { warn_unspread(table, plan.fill) }
+  for table in job.unspread() { warn_unspread(table, plan.fill) }
   Console.print("in all: {repack_summary(total)}")
 }
 

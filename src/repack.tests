@@ -52,7 +52,7 @@ fn begin(only: Str? = none, fill: FillPercent = 100) -> Job {
 
 fn run_to_end(only: Str?, max_pages: Size, fill: FillPercent = 100) {
   var job = begin(only, fill)
-  while not job.is_finished { _ = job.step("db", max_pages) }
+  while not job.is_finished() { _ = job.step("db", max_pages) }
 }
 
 // Runs a repack to its end, and returns what it leaves.
@@ -60,7 +60,7 @@ fn check_each_step(only: Str?, fill: FillPercent, edit rng: random.Rng) -> Conte
   max_pages = rng.choice([1, 2, 3, 7, 20, 1000]) else panic("there's a choice")
   first = contents()
   var job = begin(only, fill), before = first
-  while not job.is_finished {
+  while not job.is_finished() {
     size_before = file_size()
     report = job.step("db", max_pages, cache_bytes: 128 * rng.below(40))
     after = contents()
@@ -204,7 +204,7 @@ test "a step reads only a few pages of a large table that has nothing to pack" {
   create_with_leaves_of(3, 1000)
   run_to_end(none, 1000)
   var job = begin(fill: each(100, 70))
-  while not job.is_finished {
+  while not job.is_finished() {
     before = Disk.read_at.calls.size
     expect job.step("db", 10).is_empty() and Disk.read_at.calls.size - before < 100
   }
@@ -252,7 +252,7 @@ test "rows that keep arriving don't keep a repack going, or keep it from the old
   // The new rows go before them all, between the runs, or after.
   start = each(-1_000_000, 1000, 2_000_000)
   var job = begin(), steps = 0
-  while not job.is_finished {
+  while not job.is_finished() {
     expect steps < 200
     put_rows("busy", start + 12 * steps, 12)
     _ = job.step("db", 2)
@@ -274,7 +274,7 @@ test "rows that keep arriving don't keep a survey or a spreading going" {
   add_free_pages(2000)
   start = each(-1_000_000, 1_000_000)
   var job = begin(fill: 70), steps = 0
-  while not job.is_finished {
+  while not job.is_finished() {
     expect steps < 200
     put_rows("t", start + 12 * steps, 12)
     _ = job.step("db", 2)
@@ -307,9 +307,9 @@ test "a repack ends with every row if a shrink cuts off the pages that it kept" 
   for _ in 0..each(0..15) { _ = job.step("db", 5) }
   _ = shrink.step("db", 1000)
   size = file_size()
-  while not job.is_finished { _ = job.step("db", 5) }
+  while not job.is_finished() { _ = job.step("db", 5) }
   expect contents().rows == rows and contents().free_pages == 0 and file_size() <= size
-  expect job.unspread.has("t") == saved_rows_per_leaf("t").has(3)
+  expect job.unspread().has("t".bytes) == saved_rows_per_leaf("t").has(3)
 }
 
 test "a table that has been dropped isn't said to be unspread" {
@@ -319,9 +319,9 @@ test "a table that has been dropped isn't said to be unspread" {
   var job = begin(fill: 70)
   for _ in 0..each(0..14) { _ = job.step("db", 5) }
   changing("db", (edit pager) => tables.drop(edit pager, "t"))
-  while not job.is_finished { _ = job.step("db", 5) }
-  expect not job.unspread.has("t")
-  expect job.unspread.has("u") == saved_rows_per_leaf("u").has(3)
+  while not job.is_finished() { _ = job.step("db", 5) }
+  expect not job.unspread().has("t".bytes)
+  expect job.unspread().has("u".bytes) == saved_rows_per_leaf("u").has(3)
 }
 
 test "a repack that's stopped after any step keeps the pages for the next to finish" {
@@ -336,7 +336,7 @@ test "a repack that's stopped after any step keeps the pages for the next to fin
 test "a long value that keeps being replaced doesn't keep a repack going" {
   create_with_leaves_of(2, 10)
   var job = begin(), steps = 0
-  while not job.is_finished {
+  while not job.is_finished() {
     expect steps < 50
     put_rows("t", 0, 1, size: 2000)
     _ = job.step("db", 1)
@@ -354,9 +354,9 @@ test "a table that's dropped at any point is no error, and its pages are returne
   (fill, most_steps) = each((100, 8), (50, 25))
   var job = begin(each(none, "t"), fill)
   for _ in 0..each(0..most_steps) { _ = job.step("db", 2) }
-  is_running = not job.is_finished
+  is_running = not job.is_finished()
   changing("db", (edit pager) => tables.drop(edit pager, "t"))
-  while not job.is_finished { _ = job.step("db", 2) }
+  while not job.is_finished() { _ = job.step("db", 2) }
   expect (contents().free_pages == 0) == is_running and contents().pages == [19]
 }
 
@@ -365,11 +365,11 @@ test "two repacks and a shrink, in any order of steps, leave the fewest pages" (
   create_ragged_store(100, edit rng)
   rows = contents().rows
   var jobs: List<Job> = [begin()]
-  while jobs.any(job => not job.is_finished) {
+  while jobs.any(job => not job.is_finished()) {
     if jobs.size == 1 and rng.below(5) == 0 { jobs.push(begin()) }
     if rng.below(5) == 0 { _ = shrink.step("db", rng.below(10)) }
     edit job = jobs[rng.below(jobs.size)]
-    if not job.is_finished { _ = job.step("db", 1 + rng.below(20)) }
+    if not job.is_finished() { _ = job.step("db", 1 + rng.below(20)) }
   }
 
   expect contents() == Contents { rows, pages: rows.map(fewest_pages), free_pages: 0 }
@@ -383,10 +383,10 @@ test "repacks with different fills, in any order of steps, keep the rows and add
   add_free_pages(rng.below(100))
   rows = contents().rows
   var jobs = List.filled_by(3, _ => begin(fill: 50 + rng.below(51)))
-  while jobs.any(job => not job.is_finished) {
+  while jobs.any(job => not job.is_finished()) {
     Fs.max_file_size = file_size()
     edit job = jobs[rng.below(jobs.size)]
-    if not job.is_finished { _ = job.step("db", 1 + rng.below(20)) }
+    if not job.is_finished() { _ = job.step("db", 1 + rng.below(20)) }
   }
 
   expect contents().rows == rows
@@ -419,14 +419,14 @@ test "no step of a repack or a shrink damages a store that has been swapped in" 
   var rng = random.new(seed)
   first_page_size = create_any_store(edit rng)
   var job = begin(fill: each(100, 50 + rng.below(50)))
-  while not job.is_finished and rng.below(4) > 0 { _ = job.step("db", 1 + rng.below(30)) }
-  if job.is_finished { return }
+  while not job.is_finished() and rng.below(4) > 0 { _ = job.step("db", 1 + rng.below(30)) }
+  if job.is_finished() { return }
 
   io.rename("db", "old")
   page_size = create_any_store(edit rng)
   (rows, as_it_came) = (contents().rows, io.read("db/data"))
   var is_refused = false
-  while not job.is_finished and not is_refused {
+  while not job.is_finished() and not is_refused {
     _ = job.step("db", 1 + rng.below(30)) catch _ { is_refused = true }
     expect contents().rows == rows
   }
@@ -442,7 +442,7 @@ fn run_on_full_disk(fill: FillPercent) {
   Fs.max_file_size = file_size()
   Fs.free_bytes = 30 * 128
   var job = begin(fill: fill)
-  while not job.is_finished {
+  while not job.is_finished() {
     _ = job.step("db", 3, cache_bytes: 0)
     Fs.max_file_size = file_size()
     Fs.free_bytes = 30 * 128

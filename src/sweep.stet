@@ -12,14 +12,10 @@ import ./tree
 // With more, fewer old rows are skipped along with the new, but a repack reads more as it begins.
 const max_stretches = 64
 
-// What's done to the leaves. Branches are always packed.
-pub type Task = pack | spread
-
 pub type Sweep {
   pub readonly table: List<u8>,
   fences: List<Int>,  // The key at which each stretch but the last ends.
   allowance: Int,     // How many pages of a level it may visit in one stretch.
-  pub readonly task: Task = :pack,
   pub readonly level: Size = 0,
   pub readonly key: Int = Int.min_value(),
   stretch: Size = 0,
@@ -46,11 +42,14 @@ pub fn Sweep.new(pager: Pager, take table: List<u8>, root: PageId) -> Sweep {
   }
 }
 
+// Starts again from the first leaf, with the stretches that the table had as the repack began.
+pub fn Sweep.restarted(self) -> Sweep {
+  Sweep { table: @table, fences: @fences, allowance: @allowance }
+}
+
 // Spreading comes to at most four keys for each leaf that packing began with: one where a packed
 // leaf begins, and three where the rows pass a share, which is at least half of the room.
-pub fn Sweep.to_spread(self) -> Sweep {
-  Sweep { table: @table, fences: @fences, allowance: 4 * @allowance, task: :spread }
-}
+pub fn Sweep.to_spread(self) -> Sweep { Sweep { ..@restarted(), allowance: 4 * @allowance } }
 
 // Splitting leaves splits branches too, and packing those gives pages back. So if spreading runs
 // short, this returns a sweep of the branches to go first, unless that's been tried at this leaf.
@@ -59,7 +58,7 @@ pub fn Sweep.detour_to_branches(edit self) -> Sweep? {
   claim identical(self, Sweep { ..old self, has_detoured: true })
 
   if replace(edit @has_detoured, true) { return none }
-  Sweep { table: @table, fences: @fences, allowance: @allowance, level: 1 }
+  Sweep { ..@restarted(), level: 1 }
 }
 
 fn children_of(pager: Pager, parent: Subtree) -> List<Subtree> {
