@@ -183,13 +183,6 @@ test "any queue keeps its order, and clears in little more than its commands' ow
   }
 }
 
-// Makes the line longer by that many places, as commands do that come and are then suspended.
-fn add_places(count: Int) -> io.Folder {
-  folder = io.Folder.open_to_read("db")
-  mark_number(folder, next_number(folder) + count - 1, :shared)
-  folder
-}
-
 test "commands that are far back keep their order, though all those ahead go at once" (
   are_changes: Commands,
 ) {
@@ -201,7 +194,7 @@ test "commands that are far back keep their order, though all those ahead go at 
       if at < 3 {
         _ = take_turn(at != 2, if at == 0 { released } else { 0s })
       } else {
-        _places = add_places(2 * far_back)
+        _places = marks.add_places(2 * line.far_back)
         sleep(1m)
       }
     }),
