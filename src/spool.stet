@@ -21,7 +21,7 @@ fn Pieces.push(edit self, take piece: List<u8>) { @waiting.push_back(piece) }
 fn Pieces.pop(edit self) -> List<u8>? { @waiting.pop_front() }
 fn Pieces.is_empty(self) -> Bool { @waiting.is_empty() }
 
-pub type Spool { piece: List<u8> = [], waits_for_output: Bool = true }
+pub type Spool { piece: List<u8> = [], is_setting_aside: Bool = false }
 
 // Prints what `read` adds to the spool, even if it then fails.
 pub fn printing<E>(read: fn(edit Spool) fails E) {
@@ -45,11 +45,22 @@ pub fn Spool.add(edit self, line: [u8], turn: Turn) {
     if @piece.size + part.size > piece_bytes {
       send(@piece)
       @piece.clear()
-      @waits_for_output = @waits_for_output
-        and turn.wait_for_output(limit => changed.wait_until(limit, () => Unprinted.is_empty()))
+      @wait_for_output(turn)
     }
 
     @piece.extend(part)
+  }
+}
+
+// A read waits for each piece to be taken, so that it holds few rows. It stops waiting, for good,
+// if it isn't allowed to stall, or once it has stalled and a change is waiting.
+fn Spool.wait_for_output(edit self, turn: Turn) {
+  if not turn.may_stall() { @is_setting_aside = true }
+  var limit = Duration.from_ms(turns.patience)
+  while not @is_setting_aside and not changed.wait_until(limit, () => Unprinted.is_empty()) {
+    if tasks.is_canceled() { fail io.error("standard output", :canceled) }
+    @is_setting_aside = turn.is_holding_up_a_change()
+    limit = 100ms
   }
 }
 

@@ -8,13 +8,12 @@
 //
 // line.stet keeps a command's place while it waits, and marks.stet is how it sees the others.
 import io
-import tasks
 import ./line { Place }
 import ./marks { Marks, Role, Wait, now }
 
 // These are in milliseconds.
-const patience = 1000    // How long a pause has to be to count as a stall.
-const long_stall = 3000  // One this long isn't waited for, even if a change has only just come.
+pub const patience = 1000  // How long a pause has to be to count as a stall.
+const long_stall = 3000    // One this long isn't waited for, even if a change has only just come.
 
 // A command has the store until this is dropped.
 pub type Turn { lock: io.Lock, marks: Marks, role: Role }
@@ -70,19 +69,7 @@ pub fn try_lock(folder: io.Folder, wait: Duration, shared: Bool) -> io.Lock? {
 // If this is false, a read has to end without waiting for anything, such as room for its output.
 pub fn Turn.may_stall(self) -> Bool { @role is not :hurrying }
 
-// Waits for a read's output to be taken, by calling `is_taken_within` until that returns true.
-// Returns false if the read has to end first, since it has stalled and a change is waiting.
-pub fn Turn.wait_for_output(self, is_taken_within: fn(Duration) -> Bool) -> Bool {
-  if not @may_stall() { return false }
-  var limit = Duration.from_ms(patience)
-  while not is_taken_within(limit) {
-    if tasks.is_canceled() { fail io.error("standard output", :canceled) }
-    if @marks.is_anyone_waiting(:to_change) { return false }
-    limit = 100ms
-  }
-
-  true
-}
+pub fn Turn.is_holding_up_a_change(self) -> Bool { @marks.is_anyone_waiting(:to_change) }
 
 // Shows that a read hasn't stalled. If it has, it goes on showing that, or else each read that it
 // feeds would have to wait for it to stall again.
