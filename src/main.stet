@@ -6,7 +6,6 @@ import cli
 import io
 import streams
 import system { Stdout }
-import tasks
 import unix { Stderr }
 import ./audit
 import ./data_file { OpenError }
@@ -74,8 +73,8 @@ fn run(store: Path, command: Command) {
       delete(store, name, keys.sorted().map(key => KeyRange { first: key, last: key }))
     }
     :delete_range(name, first, last) => delete(store, name, [KeyRange { first, last }])
-    :shrink(plan) => run_shrink(store, plan)
-    :repack(name, plan) => run_repack(store, name, plan)
+    :shrink(options) => run_shrink(store, options)
+    :repack(name, options) => run_repack(store, name, options)
     :stats => print_stats(store)
     :check => {
       reading(store, audit.verify)
@@ -144,26 +143,18 @@ fn delete(store: Path, name: Str, ranges: [KeyRange]) {
   Console.print("deleted {counted(count, "row")}")
 }
 
-fn run_shrink(store: Path, plan: Shrink) {
-  claim before shrink.step(_, max_moves, _) { max_moves == plan.pages }
+fn run_shrink(store: Path, options: Shrink) {
+  claim before shrink.step(_, max_moves, _) { max_moves == options.pages }
 
   // With --all, it only succeeds once a step has left no free page.
-  claim if succeeds and plan.all { last shrink.step returned report and report.free_pages == 0 }
+  claim if succeeds and options.all { last shrink.step returned report and report.free_pages == 0 }
 
-  var total = report_step(store, plan.pages)
-  if not plan.all { return }
-  while total.free_pages > 0 {
-    pause(store, plan.pause)
-    total = total.followed_by(report_step(store, plan.pages))
+  if not options.all {
+    return Console.print(summary(shrink.step(store, options.pages)))
   }
 
+  total = shrink.run(store, options.pages, options.pause, report => Console.print(summary(report)))
   Console.print("in all: {summary(total)}")
-}
-
-fn report_step(store: Path, max_moves: Size) -> shrink.Report {
-  report = shrink.step(store, max_moves)
-  Console.print(summary(report))
-  report
 }
 
 fn summary(report: shrink.Report) -> Text {
@@ -172,30 +163,18 @@ fn summary(report: shrink.Report) -> Text {
   "moved {moved}, returned {report.bytes_returned} bytes, {left} left"
 }
 
-fn pause(store: Path, duration: Duration) {
-  if tasks.sleep(duration) is not :woke { fail io.error(store, :canceled) }
-}
+fn run_repack(store: Path, name: Str?, options: Repack) {
+  claim before repack.Job.step(_, _, max_pages, _) { max_pages == options.pages }
+  claim if options.dry_run { data_file.DataFile.open_to_change never called }
 
-fn run_repack(store: Path, name: Str?, plan: Repack) {
-  claim before repack.Job.step(_, _, max_pages, _) { max_pages == plan.pages }
-  claim if plan.dry_run { data_file.DataFile.open_to_change never called }
+  if options.dry_run { return print_forecast(store, name, options.fill) }
+  var job = reading(store, pager => repack.Job(pager, name, options.fill))
+  total = job.run(store, options.pages, options.pause, report => {
+    if not report.is_empty() { Console.print(repack_summary(report)) }
+  })
 
-  if plan.dry_run { return print_forecast(store, name, plan.fill) }
-  var job = reading(store, pager => repack.Job(pager, name, plan.fill))
-  var total = report_repack_step(store, edit job, plan.pages)
-  while not job.is_finished() {
-    pause(store, plan.pause)
-    total = total.followed_by(report_repack_step(store, edit job, plan.pages))
-  }
-
-  for table in job.unspread() { warn_unspread(table, plan.fill) }
+  for table in job.unspread() { warn_unspread(table, options.fill) }
   Console.print("in all: {repack_summary(total)}")
-}
-
-fn report_repack_step(store: Path, edit job: repack.Job, max_pages: Size) -> repack.Report {
-  report = job.step(store, max_pages)
-  if not report.is_empty() { Console.print(repack_summary(report)) }
-  report
 }
 
 fn repack_summary(report: repack.Report) -> Text {

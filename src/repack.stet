@@ -13,9 +13,9 @@ import ./tables
 // The store has another page size than when the repack began.
 pub data StoreReplaced {}
 
-pub data Report { pages_freed: Int, shrinking: shrink.Report }
+pub data Report { pages_freed: Int = 0, shrinking: shrink.Report = shrink.Report {} }
 
-pub fn Report.followed_by(self, next: Report) -> Report {
+fn Report.followed_by(self, next: Report) -> Report {
   Report {
     pages_freed: @pages_freed + next.pages_freed,
     shrinking: @shrinking.followed_by(next.shrinking),
@@ -56,13 +56,31 @@ pub fn Job.new(pager: Pager, only: Str?, fill: FillPercent) -> Job {
   Job { page_size: pager.page_size, share: layout.leaf_share(pager.page_size, fill), phase, agenda }
 }
 
-pub fn Job.is_finished(self) -> Bool { @phase is :finished }
+fn Job.is_finished(self) -> Bool { @phase is :finished }
 
 // Once it's finished, these are the tables that too few pages were free to spread, in order.
 pub fn Job.unspread(self) -> List<List<u8>> { @agenda.unspread.keys().sorted() }
 
+// Takes steps until it's finished. Passes on the report of each, and returns their sum.
+pub fn Job.run(
+  edit self,
+  store: Path,
+  max_pages: Size,
+  pause: Duration,
+  on_step: fn(Report),
+) -> Report {
+  var total = Report {}
+  loop {
+    report = @step(store, max_pages)
+    on_step(report)
+    total = total.followed_by(report)
+    if @is_finished() { return total }
+    shrink.let_others_run(store, pause)
+  }
+}
+
 // Takes one step, which is one transaction. If it fails, the job can't go on.
-pub fn Job.step(
+fn Job.step(
   edit self,
   store: Path,
   max_pages: Size,
@@ -104,7 +122,7 @@ fn Job.survey_step(edit self, store: Path, max_pages: Size, cache_bytes: Size) -
     free_pages = pager.space().free_count
   })
 
-  Report { pages_freed: 0, shrinking: shrink.Report { pages_moved: 0, bytes_returned, free_pages } }
+  Report { shrinking: shrink.Report { bytes_returned, free_pages } }
 }
 
 // Packs or spreads pages, if any are left, and then shrinks.

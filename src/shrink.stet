@@ -1,9 +1,11 @@
 // Gives disk space back, by moving the last pages into earlier holes and cutting the file.
+import io
+import tasks
 import ./layout { PageId }
 import ./pager { Pager, changing, default_cache_bytes }
 
 // Shrinking has finished when `free_pages` is 0.
-pub data Report { pages_moved: Int, bytes_returned: Int, free_pages: Size }
+pub data Report { pages_moved: Int = 0, bytes_returned: Int = 0, free_pages: Size = 0 }
 
 pub fn Report.followed_by(self, next: Report) -> Report {
   Report {
@@ -11,6 +13,22 @@ pub fn Report.followed_by(self, next: Report) -> Report {
     bytes_returned: @bytes_returned + next.bytes_returned,
     free_pages: next.free_pages,
   }
+}
+
+// Takes steps until no free page remains. Passes on the report of each, and returns their sum.
+pub fn run(store: Path, max_moves: Size, pause: Duration, on_step: fn(Report)) -> Report {
+  var total = Report {}
+  loop {
+    report = step(store, max_moves)
+    on_step(report)
+    total = total.followed_by(report)
+    if report.free_pages == 0 { return total }
+    let_others_run(store, pause)
+  }
+}
+
+pub fn let_others_run(store: Path, pause: Duration) {
+  if tasks.sleep(pause) is not :woke { fail io.error(store, :canceled) }
 }
 
 // Takes one step, which is one transaction. Free pages at the end are cut off without being moved,
