@@ -6,22 +6,21 @@ import cli
 import io
 import streams
 import system { Stdout }
-import unix { Stderr }
 import ./audit
-import ./data_file { OpenError }
+import ./data_file
 import ./forecast
 import ./journal
 import ./layout { FillPercent }
 import ./options { Command, Options, Repack, Scan, Shrink }
-import ./page { Damaged }
+import ./output
 import ./pager { changing, reading }
-import ./pointer_map { StoreFull }
-import ./repack { StoreReplaced }
-import ./row_text { InvalidLine, TextRow, UnfinishedLine }
+import ./repack
+import ./row_text { TextRow }
 import ./shrink
 import ./spool
-import ./tables { TableError }
+import ./tables
 import ./tree { KeyRange }
+import ./wording
 
 // No command spares the journal a page unless it was free at the last commit.
 claim never uses data_file.DataFile.skip_journal_for except [pager.Pager.add]
@@ -57,7 +56,7 @@ claim never uses files except [
   system.Disk.lock,
 ]
 
-type NoSuchRow { key: Int }
+pub data NoSuchRow { key: Int }
 
 fn run(store: Path, command: Command) {
   match command {
@@ -78,17 +77,14 @@ fn run(store: Path, command: Command) {
     :stats => print_stats(store)
     :check => {
       reading(store, audit.verify)
-      Console.print("ok")
+      output.report(wording.sound_store)
     }
   }
 }
 
 fn print_tables(store: Path) {
-  for name in reading(store, tables.names) { print_line(as_given(name)) }
+  for name in reading(store, tables.names) { output.print_data(wording.table_name(name)) }
 }
-
-// A name is saved as the command line's text, which has an escape for each byte that isn't UTF-8.
-fn as_given(name: [u8]) -> List<u8> { system.raw_name_bytes(name.utf8_lossy()) }
 
 fn put(store: Path, name: Str, key: Int, value: [u8]) {
   changing(store, (edit pager) => {
@@ -99,7 +95,7 @@ fn put(store: Path, name: Str, key: Int, value: [u8]) {
 
 fn get(store: Path, name: Str, key: Int) {
   found = reading(store, pager => tree.get(pager, tables.named(pager, name).root_to_read(), key))
-  print_line(found else fail NoSuchRow { key })
+  output.print_data(found else fail NoSuchRow { key })
 }
 
 fn load(store: Path, name: Str) {
@@ -117,18 +113,18 @@ fn load(store: Path, name: Str) {
     for row in rows { tree.put(edit pager, root, row.key, row.value) }
   })
 
-  Console.print("loaded {counted(rows.size, "row")}")
+  output.report(wording.loaded(rows.size))
 }
 
 fn scan(store: Path, name: Str, bounds: Scan) {
   range = KeyRange { first: bounds.from else Int.min_value(), last: bounds.to else Int.max_value() }
   var line = List<u8>()
-  spool.printing((edit output) => reading(store, pager => {
+  spool.printing((edit spooled) => reading(store, pager => {
     tree.scan(pager, tables.named(pager, name).root_to_read(), range, (key, value) => {
       line.clear()
       row_text.put_row(edit line, key, value)
       line.push('\n')
-      output.add(line, pager.turn())
+      spooled.add(line, pager.turn())
     })
   }))
 }
@@ -140,7 +136,7 @@ fn delete(store: Path, name: Str, ranges: [KeyRange]) {
     for range in ranges { count += tree.delete(edit pager, root, range) }
   })
 
-  Console.print("deleted {counted(count, "row")}")
+  output.report(wording.deleted(count))
 }
 
 fn run_shrink(store: Path, options: Shrink) {
@@ -150,17 +146,13 @@ fn run_shrink(store: Path, options: Shrink) {
   claim if succeeds and options.all { last shrink.step returned report and report.free_pages == 0 }
 
   if not options.all {
-    return Console.print(summary(shrink.step(store, options.pages)))
+    return output.report(wording.shrunk(shrink.step(store, options.pages)))
   }
 
-  total = shrink.run(store, options.pages, options.pause, report => Console.print(summary(report)))
-  Console.print("in all: {summary(total)}")
-}
+  total =
+    shrink.run(store, options.pages, options.pause, step => { output.report(wording.shrunk(step)) })
 
-fn summary(report: shrink.Report) -> Text {
-  moved = counted(report.pages_moved, "page")
-  left = counted(report.free_pages, "free page")
-  "moved {moved}, returned {report.bytes_returned} bytes, {left} left"
+  output.report(wording.in_all(wording.shrunk(total)))
 }
 
 fn run_repack(store: Path, name: Str?, options: Repack) {
@@ -169,93 +161,39 @@ fn run_repack(store: Path, name: Str?, options: Repack) {
 
   if options.dry_run { return print_forecast(store, name, options.fill) }
   var job = reading(store, pager => repack.Job(pager, name, options.fill))
-  total = job.run(store, options.pages, options.pause, report => {
-    if not report.is_empty() { Console.print(repack_summary(report)) }
+  total = job.run(store, options.pages, options.pause, step => {
+    if not step.is_empty() { output.report(wording.repacked(step)) }
   })
 
-  for table in job.unspread() { warn_unspread(table, options.fill) }
-  Console.print("in all: {repack_summary(total)}")
-}
-
-fn repack_summary(report: repack.Report) -> Text {
-  "freed {counted(report.pages_freed, "page")}, {summary(report.shrinking)}"
+  for table in job.unspread() { output.warn(wording.unspread(table, options.fill)) }
+  output.report(wording.in_all(wording.repacked(total)))
 }
 
 fn print_forecast(store: Path, name: Str?, fill: FillPercent) {
   expected = reading(store, pager => forecast.of(pager, name, fill))
+  for table in expected.tables { output.print_data(wording.table_forecast(table)) }
   for table in expected.tables {
-    sizes = "{counted(table.pages, "page")}, {table.pages_when_packed} when packed"
-    print_line(concat([as_given(table.name), ": ", sizes]))
+    if table.is_unspread { output.warn(wording.unspread(table.name, fill)) }
   }
 
-  for table in expected.tables {
-    if table.is_unspread { warn_unspread(table.name, fill) }
-  }
-
-  print_line("would return {expected.bytes_returned} bytes")
-}
-
-// The repack succeeds even if this can't be written.
-fn warn_unspread(name: [u8], fill: FillPercent) {
-  problem = "too few free pages to spread it, so some leaves stay over {fill}%"
-  _ = Stderr.write(concat(["ebb: ", as_given(name), ": {problem}\n"]))
-}
-
-// Unlike `with_noun`, this puts no commas in the number, so that a script can read it.
-fn counted(count: Int, noun: Str) -> Text {
-  if count == 1 { "1 {noun}" } else { "{count} {noun}s" }
+  output.print_data(wording.would_return(expected.bytes_returned))
 }
 
 fn print_stats(store: Path) {
-  (header, file_size) = reading(store, pager => (pager.header(), pager.file_size()))
-  Console.print("file bytes: {file_size}")
-  Console.print("page bytes: {header.page_size}")
-  Console.print("pages: {header.space.page_count}")
-  Console.print("free pages: {header.space.free_count}")
+  lines = reading(store, pager => wording.stats(pager.header(), pager.file_size()))
+  for line in lines { output.report(line) }
 }
-
-fn print_line(bytes: [u8]) {
-  io.with_stdout(add => {
-    add(bytes)
-    add("\n")
-  })
-}
-
-fn report_failure(message: Str) -> u8 { io.report(1, "ebb: {system.unquoted_line(message)}") }
 
 fn run_command_line() -> u8 {
   // `report` prints the help, since `read` would end the program before its output was checked.
   given = cli.read<Options>("ebb", prints_help: false) catch e { return cli.report(e) }
-  run(given.store.path(), given.command) catch failure {
-    message: Text = match failure {
-      io.Error(e) => e.unquoted()
-      OpenError(e) => "{given.store.text()}: {e.message}"
-      StoreReplaced(_) =>
-        "{given.store.text()}: the store was replaced by one with another page size"
-      Damaged(e) => "the store is damaged: page {e.page} {e.problem}"
-      StoreFull(_) => "the store has as many pages as it can number"
-      TableError(:missing(name)) => "there's no table named {name}"
-      TableError(:exists(name)) => "there's already a table named {name}"
-      InvalidLine(e) => "line {e.number} isn't a key, a tab and an escaped value"
-      UnfinishedLine(e) => "line {e.number} has no line break, so the input may have been cut short"
-      streams.LineTooLong(_) => panic("lines have no limit")
-      NoSuchRow(e) => "there's no row with the key {e.key}"
-    }
-
-    return report_failure(message)
-  }
-
-  0
+  failure = wording.failure_of(given.store.text(), () => run(given.store.path(), given.command))
+  if failure is some(message) { output.complain(message) } else { 0 }
 }
 
 fn main() -> u8 {
-  // Prints can't fail, and lost output would turn a 0 into the exit code of a panic.
   claim if result == 0 { last Stdout.flush returned :done }
 
   code = run_command_line()
-  if code == 0 and Stdout.flush() is :failed(reason) {
-    return report_failure(io.error("standard output", reason).unquoted())
-  }
-
-  code
+  if code == 0 { output.finish() } else { code }
 }
