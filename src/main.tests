@@ -7,9 +7,11 @@ import server/scenarios {
 import random
 import sim
 import ./fingerprint
-import ./layout { PageId }
+import ./layout { FillPercent, PageId }
 import ./page_format
+import ./pager { changing, reading }
 import ./shapes
+import ./row_text
 
 // Runs a command that has to succeed on the store db, and returns what it prints.
 fn ebb(arguments: Str, input: [u8] = []) -> Text {

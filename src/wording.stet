@@ -2,10 +2,10 @@
 import io
 import streams
 import system
+import ./commands { NoSuchRow }
 import ./data_file { OpenError }
 import ./forecast { TableForecast }
 import ./layout { FillPercent }
-import ./main { NoSuchRow }
 import ./page { Damaged, Header }
 import ./pointer_map { StoreFull }
 import ./repack { StoreReplaced }
@@ -62,7 +62,8 @@ fn counted(count: Int, noun: Str) -> Text {
 // Runs a command on the store that has this name, and says why it failed, if it did.
 pub fn failure_of(
   store: Str,
-  command: fn() fails io.Error | OpenError | StoreReplaced | Damaged | StoreFull | TableError | InvalidLine | UnfinishedLine | streams.LineTooLong | NoSuchRow,
+  command: fn() fails io.Error | OpenError | StoreReplaced | Damaged | StoreFull  // The store's.
+    | TableError | NoSuchRow | InvalidLine | UnfinishedLine | streams.LineTooLong,  // The user's.
 ) -> Text? {
   command() catch failure {
     return match failure {
