@@ -2,8 +2,8 @@ import io
 import system { FakeDisk }
 import ./data_file
 import ./page { Branch, Damaged, Row }
-import ./page_format
 import ./pager { changing, reading }
+import ./tamper { overwrite, saved_page }
 
 with Fs, Disk, FileInfo, FileControl = FakeDisk.new()
 
@@ -20,12 +20,12 @@ fn create_sample() {
 fn verify_store() { reading("db", verify) }
 
 // Changes one page behind the pager's back, with a good checksum, and returns what the audit says.
-fn finding_after(id: PageId, tamper: fn(edit Page)) -> Text {
+fn finding_after(id: PageId, change: fn(edit Page)) -> Text {
   io.remove_tree("db")
   create_sample()
-  var page = reading("db", pager => pager.fetch(id))
-  tamper(edit page)
-  io.open_to_write("db/data").write_at(id * 128, page_format.encode(page, id, 128))
+  var page = saved_page(id)
+  change(edit page)
+  overwrite(id, page)
   verify_store() catch Damaged(e) { return "{e.page} {e.problem}" }
   "ok"
 }

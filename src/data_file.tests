@@ -1,6 +1,7 @@
 import file_details
 import system { FakeDisk }
 import tasks
+import ./helpers { file_size }
 import ./page { Damaged, Overflow }
 
 with Fs, Disk, FileInfo, FileControl = FakeDisk.new()
@@ -42,7 +43,7 @@ fn abandon_a_change() {
 test "a commit cuts the file, and says by how much" {
   create_with_four_pages()
   expect rewrite(1, 2) == 3 * 4096
-  expect holds(1, 2) and Fs.files["db/data"].size == 2 * 4096 and not Fs.files.has("db/journal")
+  expect holds(1, 2) and file_size() == 2 * 4096 and not Fs.files.has("db/journal")
 }
 
 test "a reader undoes a change that was abandoned" {

@@ -7,11 +7,13 @@ import server/scenarios {
 import random
 import sim
 import ./fingerprint
-import ./layout { FillPercent, PageId }
+import ./helpers { root_of }
+import ./layout { FillPercent, PageId, PageSize }
 import ./page_format
 import ./pager { changing, reading }
 import ./shapes
 import ./row_text
+import ./tamper { put_back, replace_entry }
 
 // Runs a command that has to succeed on the store db, and returns what it prints.
 fn ebb(arguments: Str, input: [u8] = []) -> Text {
@@ -558,7 +560,7 @@ test "a fill doesn't make the file longer, and says that leaves stay over their 
 fn warnings_for(names: [Text], fill: Int) -> Text {
   reading("db", pager => {
     names
-      .filter(name => shapes.has_leaf_over(fill, pager, tables.root_of(pager, name)))
+      .filter(name => shapes.has_leaf_over(fill, pager, root_of(pager, name)))
       .map(name => not_spread(name, fill))
       .join("")
   })
@@ -787,12 +789,10 @@ test "a repack that meets a damaged page keeps the steps that it has made" with 
 }
 
 // Runs a command, and then puts one page back as it was, as if the disk had lost that write.
-fn lose_write(id: Int, page_size: Int, arguments: Str, input: [u8] = []) {
-  (start, end) = (id * page_size, (id + 1) * page_size)
+fn lose_write(id: PageId, page_size: PageSize, arguments: Str) {
   before = data_bytes()
-  _ = ebb(arguments, input)
-  after = data_bytes()
-  write_file("db/data", concat([after[..start], before[start..end], after[end..]]))
+  _ = ebb(arguments)
+  put_back(id, before, page_size)
 }
 
 fn expect_refused_as_damaged(arguments: Str) {
@@ -915,8 +915,8 @@ test "whichever page a lost write leaves with stale pointers, another table's ro
     after = data_bytes()
     for id in 0..min(before.size, after.size) / 128 {
       if pointers_at(before, id) == pointers_at(after, id) { continue }
-      (start, end) = (id * 128, (id + 1) * 128)
-      write_file("db/data", concat([after[..start], before[start..end], after[end..]]))
+      write_file("db/data", after)
+      put_back(id, before)
       expect_a_new_table_is_safe_from(later)
     }
   })
@@ -945,13 +945,8 @@ test "a store from before there were fingerprints is read, and gets them at its 
 test "a store from before there were fingerprints isn't given them if its map is wrong"
     with scenarios {
   with_store(() => {
-    var map = page_format.decode(first_version[128..256], 1)
-    if edit map is :map(owners) { owners[6] = none }  // This is the last page's entry.
-    write_file("db/data", concat([
-      first_version[..128],
-      page_format.encode(map, 1, 128),
-      first_version[256..],
-    ]))
+    write_file("db/data", first_version)
+    replace_entry(8, none)  // This is the last page.
     expect_refused_as_damaged("shrink")
   })
 }

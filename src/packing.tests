@@ -3,12 +3,13 @@ import random
 import system { FakeDisk }
 import ./audit
 import ./data_file
-import ./page { Damaged, Page, Row }
-import ./page_format
+import ./helpers { add_free_pages, file_size, root_of, saved_rows_per_leaf }
+import ./page { Damaged, Row }
 import ./pager { changing, reading }
 import ./shapes { Rows, add_ragged_table, fewest_pages, pages_from, rows_of }
 import ./shrink
 import ./tables
+import ./tamper { overwrite }
 
 with Fs, Disk, FileInfo, FileControl = FakeDisk.new()
 
@@ -34,19 +35,17 @@ fn pack() {
   changing("db", (edit pager) => pack_table(edit pager, (edit _) => {}))
 }
 
-fn saved_rows() -> Rows {
-  reading("db", pager => rows_of(pager, tables.root_of(pager, "t")))
-}
+fn saved_rows() -> Rows { reading("db", pager => rows_of(pager, root_of(pager, "t"))) }
 
 fn saved_pages() -> Int {
-  reading("db", pager => pages_from(pager, tables.root_of(pager, "t")))
+  reading("db", pager => pages_from(pager, root_of(pager, "t")))
 }
 
 test "a tree of any shape ends in the fewest pages, and then stays as it is" (seed: u64) {
   data_file.create("db", 128)
   var rng = random.new(seed)
   changing("db", (edit pager) => add_ragged_table(edit pager, "t", rng.below(300), edit rng))
-  (rows, size) = (saved_rows(), io.read("db/data").size)
+  (rows, size) = (saved_rows(), file_size())
 
   // With no cache, every page is written and read back, so one that's unsound is noticed.
   changing("db", cache_bytes: 0, (edit pager) => pack_table(edit pager, (edit packed) => {
@@ -86,8 +85,7 @@ test "the last branch on a level keeps two children" {
 test "a leaf with a key that's outside its range isn't packed" {
   create_with_full_leaves(3)  // They're pages 4 to 6.
   (id, key) = each((4, 2), (5, 1), (5, 4))
-  stale = Page.leaf([Row { key, value: :short([]) }])
-  io.open_to_write("db/data").write_at(id * 128, page_format.encode(stale, id, 128))
+  overwrite(id, :leaf([Row { key, value: :short([]) }]))
   before = io.read("db/data")
   expect pack() fails Damaged { page: id, problem: "has the key {key} out of order" }
   expect io.read("db/data") == before
@@ -107,24 +105,16 @@ fn spread(share: Size) -> Bool {
   outcome is not :too_few_pages
 }
 
-fn add_free_pages(count: Size) {
-  changing("db", (edit pager) => shapes.add_free_pages(edit pager, count))
-}
-
-fn saved_rows_per_leaf() -> List<Int> {
-  reading("db", pager => shapes.rows_per_leaf(pager, tables.root_of(pager, "t")))
-}
-
 test "spreading gives each leaf as many rows as fit in its share" (seed: u64) {
   data_file.create("db", 128)
   var rng = random.new(seed)
   changing("db", (edit pager) => add_ragged_table(edit pager, "t", rng.below(60), edit rng))
   add_free_pages(200)
   pack()
-  (rows, size, fill) = (saved_rows(), io.read("db/data").size, 50 + rng.below(51))
-  expect spread(120 * fill / 100) and io.read("db/data").size == size
+  (rows, size, fill) = (saved_rows(), file_size(), 50 + rng.below(51))
+  expect spread(120 * fill / 100) and file_size() == size
   reading("db", audit.verify)
-  expect saved_rows() == rows and saved_rows_per_leaf() == shapes.rows_per_leaf_at(fill, rows)
+  expect saved_rows() == rows and saved_rows_per_leaf("t") == shapes.rows_per_leaf_at(fill, rows)
 }
 
 test "a leaf is split only if there are free pages for it and the full branches above it" {
@@ -138,6 +128,6 @@ test "a leaf is split only if there are free pages for it and the full branches 
   before = io.read("db/data")
   expect spread(60) == (has_enough and leaves == 1)
   reading("db", audit.verify)
-  expect saved_rows_per_leaf().size == leaves + Int(has_enough)
-  expect io.read("db/data").size == before.size and (has_enough or io.read("db/data") == before)
+  expect saved_rows_per_leaf("t").size == leaves + Int(has_enough)
+  expect file_size() == before.size and (has_enough or io.read("db/data") == before)
 }

@@ -1,7 +1,8 @@
 import io
 import system { FakeDisk }
+import ./helpers { file_size }
 import ./page { Damaged, Overflow }
-import ./page_format
+import ./tamper { overwrite, replace_entry }
 
 with Fs, Disk, FileInfo, FileControl = FakeDisk.new()
 
@@ -83,23 +84,12 @@ test "a pointer to a free page is refused, since the page would be in use and co
   ) fails Damaged { page: 9, problem: "is in use, but the map says that it's free" }
 }
 
-fn overwrite(id: PageId, page: Page) {
-  io.open_to_write("db/data").write_at(id * 128, page_format.encode(page, id, 128))
-}
-
-fn call_free(id: PageId) {
-  slot = layout.map_slot(128, id)
-  var page = reading("db", pager => pager.fetch(slot.page))
-  if edit page is :map(owners) { owners[slot.index] = none }
-  overwrite(slot.page, page)
-}
-
 const disagreement = "and the map disagree about which pages are free"
 
 test "a group that matches its fingerprint doesn't vouch for the next" {
   create_with_forty_pages()
   changing("db", (edit pager) => { _ = pager.remove(9) })
-  call_free(42)
+  replace_entry(42, none)
   expect changing("db", (edit pager) => {
     expect pager.add(piece(2)) == 9
     pager.drop_unused_end()
@@ -133,7 +123,7 @@ test "pages that are added and dropped in one change are never written" {
     expect pager.fetch(43) fails Damaged { problem: "is past the end of the store", .. }
   })
 
-  expect returned == 0 and Fs.files["db/data"].size == 43 * 128
+  expect returned == 0 and file_size() == 43 * 128
 }
 
 test "the cache is emptied when it's full" {
@@ -161,7 +151,7 @@ test "a wrong entry is noticed wherever it is in a group that has several pages"
   changing("db", (edit pager) => for id in [40, 540, 1030] { _ = pager.remove(id) })
   changing("db", (edit pager) => { expect pager.add(piece(2)) == 40 })
 
-  call_free(each(62, 558, 1054))
+  replace_entry(each(62, 558, 1054), none)
   expect changing("db", (edit pager) => { _ = pager.add(piece(2)) }) fails Damaged {
     page: 0,
     problem: disagreement,

@@ -4,10 +4,11 @@ import system { FakeDisk }
 import ./audit
 import ./data_file
 import ./forecast
+import ./helpers { add_free_pages, file_size, root_of, saved_rows_per_leaf }
 import ./layout { PageId }
-import ./page_format
 import ./pager { reading }
 import ./shapes { Rows, add_ragged_table, fewest_pages, pages_from, rows_of }
+import ./tamper { overwrite, saved_page }
 import ./tree
 
 with Fs, Disk, FileInfo, FileControl = FakeDisk.new()
@@ -28,8 +29,6 @@ fn create_ragged_store(max_leaves: Size, edit rng: random.Rng) {
     for name in ["first hole", "last hole"] { tables.drop(edit pager, name) }
   })
 }
-
-fn file_size() -> Int { Fs.files["db/data"].size }
 
 // Each table's rows and pages, and the free pages, as they're found by following the pointers.
 data Contents { rows: List<Rows>, pages: List<Int>, free_pages: Int }
@@ -111,10 +110,7 @@ test "a repack gives exactly the pages and bytes that were forecast" (seed: u64)
       name: name.bytes,
       pages: before.pages[at],
       pages_when_packed: after.pages[at],
-      is_unspread: reading(
-        "db",
-        pager => shapes.has_leaf_over(fill, pager, tables.root_of(pager, name)),
-      ),
+      is_unspread: reading("db", pager => shapes.has_leaf_over(fill, pager, root_of(pager, name))),
     })
   }
 
@@ -123,14 +119,6 @@ test "a repack gives exactly the pages and bytes that were forecast" (seed: u64)
   packed = io.read("db/data")
   run_to_end(only, 1 + rng.below(100), fill)
   expect io.read("db/data") == packed
-}
-
-fn add_free_pages(count: Size) {
-  changing("db", (edit pager) => shapes.add_free_pages(edit pager, count))
-}
-
-fn saved_rows_per_leaf(name: Str) -> List<Int> {
-  reading("db", pager => shapes.rows_per_leaf(pager, tables.root_of(pager, name)))
 }
 
 test "given the room, each leaf gets its share, and every step keeps the rows and reports truly" (
@@ -263,8 +251,8 @@ test "rows that keep arriving don't keep a repack going, or keep it from the old
   reading(
     "db",
     pager => for first in [0, 1_000_000] {
-      expect leaves_with(pager, tables.root_of(pager, "busy"), first, first + 90) <= 22
-      expect leaves_with(pager, tables.root_of(pager, "quiet"), first, first + 90) == 20
+      expect leaves_with(pager, root_of(pager, "busy"), first, first + 90) <= 22
+      expect leaves_with(pager, root_of(pager, "quiet"), first, first + 90) == 20
     },
   )
 }
@@ -469,9 +457,7 @@ test "a page that's wrong, with a good checksum, causes no panic and no endless 
   page_count = file_size() / 128
   for _ in 0..=rng.below(3) {
     id = 1 + rng.below(page_count - 1)
-    (page, other) = reading("db", pager => {
-      (pager.fetch(id), pager.fetch(1 + rng.below(page_count - 1)))
-    })
+    (page, other) = (saved_page(id), saved_page(1 + rng.below(page_count - 1)))
 
     // It points elsewhere, or twice to one page, or is another page altogether.
     pointers = page.pointers()
@@ -481,7 +467,7 @@ test "a page that's wrong, with a good checksum, causes no panic and no endless 
       other
     }
 
-    io.open_to_write("db/data").write_at(id * 128, page_format.encode(tampered, id, 128))
+    overwrite(id, tampered)
   }
 
   // Each of these may fail, as long as it ends.

@@ -3,11 +3,13 @@ import random
 import system { FakeDisk }
 import ./audit
 import ./data_file
+import ./helpers { file_size, root_of }
 import ./layout { PageId }
-import ./page { Damaged, Overflow, Page }
-import ./page_format
+import ./page { Damaged, Overflow }
 import ./pager { reading }
+import ./shapes
 import ./tables
+import ./tamper { overwrite, put_back, replace_entry, saved_page }
 import ./tree
 
 with Fs, Disk, FileInfo, FileControl = FakeDisk.new()
@@ -21,11 +23,11 @@ fn create_with_a_large_hole() {
   data_file.create("db", 128)
   changing("db", (edit pager) => {
     tables.create(edit pager, "hole")
-    tree.put(edit pager, tables.root_of(pager, "hole"), 0, "x".repeat(30_000))
+    tree.put(edit pager, root_of(pager, "hole"), 0, "x".repeat(30_000))
     for name in kept_names {
       tables.create(edit pager, name)
       for key in 0..40 {
-        tree.put(edit pager, tables.root_of(pager, name), key, value_of(key))
+        tree.put(edit pager, root_of(pager, name), key, value_of(key))
       }
     }
   })
@@ -33,15 +35,11 @@ fn create_with_a_large_hole() {
   changing("db", (edit pager) => tables.drop(edit pager, "hole"))
 }
 
-fn file_size() -> Int { Fs.files["db/data"].size }
-
 fn expect_intact() {
   reading("db", pager => {
     audit.verify(pager)
     for name in kept_names {
-      var rows = List<(Int, List<u8>)>()
-      root = tables.root_of(pager, name)
-      tree.scan(pager, root, tree.KeyRange {}, (key, value) => rows.push((key, copy value)))
+      rows = shapes.rows_of(pager, root_of(pager, name))
       expect rows == List.filled_by(40, key => (Int(key), value_of(key)))
     }
   })
@@ -81,23 +79,6 @@ test "compacting stops at the pages that it's to keep, whether the last are in u
 
   expect file_size() == kept * 128
   if ends_in_holes { reading("db", audit.verify) } else { expect_intact() }
-}
-
-fn saved_page(id: PageId) -> Page { reading("db", pager => pager.fetch(id)) }
-
-// Replaces a page behind the pager's back, with a good checksum.
-fn overwrite(id: PageId, page: Page) {
-  io.open_to_write("db/data").write_at(id * 128, page_format.encode(page, id, 128))
-}
-
-// Returns the entry that the map had.
-fn replace_entry(id: PageId, owner: PageId?) -> ignorable PageId? {
-  slot = layout.map_slot(128, id)
-  var page = saved_page(slot.page)
-  :map(owners) = edit page else panic("it's a page of the map")
-  had = replace(edit owners[slot.index], owner)
-  overwrite(slot.page, page)
-  had
 }
 
 fn last_page() -> PageId { file_size() / 128 - 1 }
@@ -222,12 +203,12 @@ fn change_at_random(edit pager: Pager, edit model: Model, edit rng: random.Rng) 
     }
     1..=2 => { _ = compact(edit pager, rng.below(30)) }
     3..=5 => {
-      _ = tree.delete(edit pager, tables.root_of(pager, name), tree.KeyRange { first, last })
+      _ = tree.delete(edit pager, root_of(pager, name), tree.KeyRange { first, last })
       rows.retain((key, _) => not (first <= key <= last))
     }
     else => for key in first..=last {
       rows[key] = List.filled(rng.below(130), u8(rng.below(256)))
-      tree.put(edit pager, tables.root_of(pager, name), key, rows[key])
+      tree.put(edit pager, root_of(pager, name), key, rows[key])
     }
   }
 }
@@ -236,7 +217,7 @@ fn read_model(pager: Pager) -> Model {
   Map.of(tables.names(pager), bytes => {
     name = bytes.utf8_lossy()
     var rows = Map<Int, List<u8>>()
-    tree.scan(pager, tables.root_of(pager, name), tree.KeyRange {}, (key, row) => rows[key] = row)
+    tree.scan(pager, root_of(pager, name), tree.KeyRange {}, (key, row) => rows[key] = row)
     (name, rows)
   })
 }
@@ -264,12 +245,12 @@ test "any mix of changes commits or rolls back as one, whatever the cache holds"
 // Puts one of the map's changed pages back as it was, as if the disk had lost that write.
 fn lose_a_write_of_the_map(before: [u8], edit rng: random.Rng) {
   after = io.read("db/data")
-  starts = List.filled_by(min(before.size, after.size) / 128, id => id * 128).filter(at => {
-    layout.is_map_page(128, at / 128) and before[at..at + 128] != after[at..at + 128]
+  changed = List.filled_by(min(before.size, after.size) / 128, id => id).filter(id => {
+    at = id * 128
+    layout.is_map_page(128, id) and before[at..at + 128] != after[at..at + 128]
   })
 
-  at = rng.choice(starts) else return
-  io.open_to_write("db/data").write_at(at, before[at..at + 128])
+  put_back(rng.choice(changed) else return, before)
 }
 
 test "after the map loses a write, each change is refused or else keeps every row" (seed: u64) {
@@ -320,10 +301,8 @@ fn use_tampered_store(seed: u64) {
   for name in kept_names {
     range = tree.KeyRange { first: rng.below(20), last: rng.below(60) }
     changing("db", (edit pager) => {
-      _ = tree.delete(edit pager, tables.root_of(pager, name), range)
-      for key in 0..40 {
-        tree.put(edit pager, tables.root_of(pager, name), key, value_of(5))
-      }
+      _ = tree.delete(edit pager, root_of(pager, name), range)
+      for key in 0..40 { tree.put(edit pager, root_of(pager, name), key, value_of(5)) }
 
       _ = compact(edit pager, 1000)
       tables.drop(edit pager, name)

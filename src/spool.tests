@@ -1,6 +1,7 @@
 // These tests print to a pipe whose other end dawdles, or runs commands, in simulated time.
 import system { FakeDisk, Stdout }
 import ./data_file { DataFile }
+import ./helpers { sleep }
 
 with Fs, Disk, FileInfo, FileControl = FakeDisk.new(), Tally = Counts {}
 
@@ -44,8 +45,6 @@ fn react(reaction: Reaction) {
     :run_change => { _ = DataFile.open_to_change("db") }
   }
 }
-
-fn sleep(time: Duration) { expect tasks.sleep(time) is :woke }
 
 // Prints 12 pieces' worth of lines, some of which are longer than a piece.
 fn scan_into(reactions: [Reaction]) {

@@ -1,6 +1,7 @@
 import random
 import system { FakeDisk }
 import ./data_file
+import ./helpers { root_of }
 import ./pager { changing, reading }
 import ./shapes { add_ragged_table }
 import ./tables
@@ -57,6 +58,6 @@ test "a sweep begins by reading only the top of a large table" {
   var rng = random.new(1)
   changing("db", (edit pager) => add_ragged_table(edit pager, "t", 5000, edit rng))
   before = Disk.read_at.calls.size
-  _ = reading("db", pager => Sweep(pager, "t".bytes, tables.root_of(pager, "t")))
+  _ = reading("db", pager => Sweep(pager, "t".bytes, root_of(pager, "t")))
   expect Disk.read_at.calls.size - before < 2 * max_stretches
 }

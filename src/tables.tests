@@ -1,11 +1,9 @@
 import system { FakeDisk }
 import ./data_file
+import ./helpers { root_of }
 import ./pager { changing, reading }
 
 with Fs, Disk, FileInfo, FileControl = FakeDisk.new()
-
-// This is for any module's tests.
-pub fn root_of(pager: Pager, name: Str) -> PageId { named(pager, name).root_to_read() }
 
 // The second is too long for its table's page.
 const sample_names: List<Text> = ["ants", "bees".repeat(50), "cats"]

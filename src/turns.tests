@@ -4,6 +4,7 @@ import random
 import system { FakeDisk }
 import tasks
 import ./data_file { DataFile }
+import ./helpers { sleep }
 
 with Fs, Disk, FileInfo, FileControl = FakeDisk.new()
 
@@ -13,8 +14,6 @@ type Read =
   | steady(Tenths)   // It reads pages all the while.
   | stalled(Tenths)  // Nothing takes its output for that long.
   | feeding(Tenths)  // Each of its pages starts a read of 100 ms, and it waits for that to end.
-
-fn sleep(time: Duration) { expect tasks.sleep(time) is :woke }
 
 fn run_read(kind: Read) {
   file = DataFile.open_to_read("db")
