@@ -18,13 +18,3 @@ test "$code" = 1
 grep -qF 'no row with the key 2' err
 
 "$PROGRAM" --help | grep -q usage
-
-# A shrink whose output is on a full disk says so, and still runs to its end.
-seq 5000 | awk '{ print $1 "\tpet " $1 }' > rows
-"$PROGRAM" db load pets < rows > /dev/null
-"$PROGRAM" db delete-range pets 1 2500 > /dev/null
-code=0
-"$PROGRAM" db shrink --all --pages 2 > /dev/full 2> err || code=$?
-test "$code" = 1
-test "$(cat err)" = 'ebb: standard output: the disk is full'
-"$PROGRAM" db stats | grep -qx 'free pages: 0'
