@@ -67,7 +67,7 @@ pub fn list(pager: Pager, only: Str? = none) -> List<Listing> {
   found
 }
 
-pub fn names(pager: Pager) -> List<List<u8>> { list(pager).map(table => table.name) }
+pub fn names(pager: Pager) -> List<List<u8>> { Chain(pager).map(table => table.name).sorted() }
 
 // Goes through the tables, from the newest to the oldest.
 type Chain { pager: read Pager, previous: PageId, upcoming: PageId?, count: Int = 0 }
