@@ -1,11 +1,24 @@
 # ebb
 
-A table store that gives disk space back. It keeps tables in B+trees in one file, with a map of the
-one page that points to each page. `shrink` moves a limited number of pages from the end of the file
-into earlier holes, repairs their pointers under a journal, and cuts the file. `repack` also fills
-the pages that are partly full.
+ebb is a table store that gives disk space back. After a big deletion, a database's file is usually
+mostly empty but as large as ever. ebb can make that file shorter while other commands go on using
+it, and it's safe to kill at any moment.
 
-Build it with `stet build`, which writes tmp/main. Put that on your PATH as `ebb`.
+It keeps its tables in one file, as trees of pages, with a map that names the one page that points
+to each. The `shrink` command moves a limited number of pages from the end of the file into earlier
+holes, repairs the pointers to them under a journal, and cuts the file. The `repack` command also
+fills the pages that are only partly full. Parts of this are proved, and the whole is tested:
+[What's proved and what's only tested](#whats-proved-and-whats-only-tested) says which.
+
+## Shrinking a store
+From the top of this project, build the program, put it on your PATH and go to an empty folder:
+
+    stet build -o tmp/ebb
+    export PATH="$PWD/tmp:$PATH"
+    cd "$(mktemp -d)"
+
+These commands make a store named db, load 100,000 rows into it and delete most of them. The file is
+then still 2.1 MB, though four in five of its pages are free.
 
     $ ebb db init
     $ ebb db create events
@@ -18,6 +31,10 @@ Build it with `stet build`, which writes tmp/main. Put that on your PATH as `ebb
     page bytes: 4096
     pages: 520
     free pages: 412
+
+A shrink takes one step, which here moves at most 50 pages. With `--all`, it takes steps until no
+free page remains. The rows that were kept read as they did before.
+
     $ ebb db shrink --pages 50
     moved 50 pages, returned 208896 bytes, 361 free pages left
     $ ebb db shrink --pages 50 --all
@@ -30,10 +47,10 @@ Build it with `stet build`, which writes tmp/main. Put that on your PATH as `ebb
     ok
 
 ## Commands
-Each is `ebb STORE COMMAND`, where STORE is a folder. A row has a signed 64-bit key and a value of
-any bytes. The exit code is 1 if a command fails, and 2 for a wrong command line. It's 1 too
-if the output can't be written, though a change is still made, and a shrink or a repack runs to its
-end. A closed pipe ends a command quietly, as it does any other program.
+Each command is run as `ebb STORE COMMAND`, where STORE is a folder. A row has a signed 64-bit key
+and a value of any bytes. The exit code is 1 if a command fails, and 2 for a wrong command line.
+It's 1 too if the output can't be written, though a change is still made, and a shrink or a repack
+runs to its end. A closed pipe ends a command quietly, as it does any other program.
 
 | Command | What it does |
 |-|-|
@@ -63,14 +80,20 @@ In one trial with ten million rows (1.1 GB), a load took 5 s. With half of them 
 A shrink returns only pages that are wholly free, as after a `drop` or a `delete-range`, and costs
 little more than the pages that it moves. Scattered deletions leave pages partly full, and then it
 returns little. That's when to repack, which reads the whole tree and may rewrite all of it. The dry
-run says whether that's worthwhile. Here, every third row of the 100,000 above has been deleted:
+run says whether that's worthwhile. This example makes a second store, and deletes every third row:
 
-    $ ebb db shrink
+    $ ebb thin init
+    $ ebb thin create events
+    $ seq 100000 | awk '{ print $1 "\tevent " $1 }' | ebb thin load events
+    loaded 100000 rows
+    $ ebb thin delete events $(seq 3 3 100000)
+    deleted 33333 rows
+    $ ebb thin shrink
     moved 0 pages, returned 0 bytes, 0 free pages left
-    $ ebb db repack --dry-run
+    $ ebb thin repack --dry-run
     events: 517 pages, 345 when packed
     would return 704512 bytes
-    $ ebb db repack --pages 300
+    $ ebb thin repack --pages 300
     freed 100 pages, moved 100 pages, returned 409600 bytes, 0 free pages left
     freed 72 pages, moved 48 pages, returned 294912 bytes, 0 free pages left
     in all: freed 172 pages, moved 148 pages, returned 704512 bytes, 0 free pages left
@@ -93,8 +116,9 @@ In one trial, ten million rows (1.1 GB) took 6 s to load. With 30% of them delet
 run took 1 s, and a repack returned 337 MB in 11 s, with 35 MB of memory.
 
 ## Choosing a fill
-With `--fill PERCENT`, each leaf gets as many rows as fit in that share of its room, which is the
-page size less 8 bytes. A row takes 10 bytes and its value, or 14 if the value has pages of its own.
+A table's rows are in the pages that are called leaves, and its branches lead to those. With
+`--fill PERCENT`, each leaf gets as many rows as fit in that share of its room, which is the page
+size less 8 bytes. A row takes 10 bytes and its value, or 14 if the value has pages of its own.
 Branches are still packed full. The fill isn't saved, so later puts may use all of a page.
 
 Keep 100 for a table that's only read, or added to after its last key. Otherwise, think how much it
@@ -119,9 +143,12 @@ are the file's sizes in MB, before and after puts at random keys among the 150,0
 that are free or that the repack frees. If those are too few for the whole table, as after a load or
 a repack at 100, its fuller leaves stay full, and the repack still succeeds. That happened above at
 60, which is why it left less room than 70. So choose the fill before the space is given back, and
-don't shrink first. A repack and its dry run both name each such table on standard error:
+don't shrink first. A repack and its dry run both name each such table on standard error. The
+store named thin has just been repacked at 100, so it has no pages to spare:
 
+    $ ebb thin repack --fill 60
     ebb: events: too few free pages to spread it, so some leaves stay over 60%
+    in all: freed 0 pages, moved 0 pages, returned 0 bytes, 0 free pages left
 
 A step that spreads takes pages, so its `freed` can be negative. Below 100, a repack goes over the
 leaves up to three times: at 85, the ten million rows above took 21 s, and returned 186 MB.
@@ -149,8 +176,8 @@ right to write unless there's a killed change to undo.
   the store, so they can't stall in it.
 - **A command that's killed or suspended while it waits holds nobody up.** If it's suspended, that
   takes up to two seconds, and it has its place again when it's resumed.
-- **`flock -s STORE cp …` keeps changes out while it runs.** Reads go on, once the first change has
-  waited for a second. There's one exception, under "Limits".
+- **A backup such as `flock -s db cp -R db backup` keeps changes out while it runs.** Reads go on,
+  once the first change has waited for a second. There's one exception, under "Limits".
 
 ## Limits
 These are known and accepted. NOTES.md has the finer rules, such as what a damaged store allows.
@@ -158,61 +185,68 @@ These are known and accepted. NOTES.md has the finer rules, such as what a damag
 - **A load of short rows is slow with the largest pages.** Five million empty values took 17 s with
   pages of 65536 bytes, and 2.3 s with pages of 4096.
 - **After a killed change, a read waits for `flock -s` with no message,** since it has to undo that
-  change first. So `flock -s db ebb db check` hangs. Running any command before you take that lock
-  avoids it.
+  change first. So `flock -s db ebb db check` hangs. Running any command before you take that lock,
+  such as `ebb db stats`, avoids it.
 - **One bad bit in a table's own page hides the older tables too,** and `tables` fails. That's the
   page with the table's name, which also leads to the table that was created before it.
 
-## What's proved
-These hold for one transaction, and take the saved map as it was read. That the transactions add up
-to a correct store is only tested.
+## What's proved and what's only tested
+A proof covers every input, and a test covers only the cases that it tries. **None of SPEC.md's
+promises is proved from end to end.** Each rests on steps that are proved, and is tested as a whole.
 
-**Pages in use.** Here a page is in use if the map says so. That the map matches the real pointers
-is only tested.
+| SPEC.md promises that | It's proved that | It's only tested that |
+|-|-|-|
+| Every row reads the same after any step. | A move keeps a page's contents, and its owner then points to the new place. | The rows really read the same. |
+| Every row reads the same after a kill. | A page that was in use at the last commit is in the synced journal before it's overwritten. | Recovery puts the old pages back. |
+| The file is never cut short of a page in use. | No page that the map calls in use is cut off. | The map is right about that. |
+| Once shrinking finishes, no free page remains. | `shrink --all` only succeeds when the count of free pages is 0, and each change to the map keeps that count right. | Every hole gets found and filled. |
+| The pointer map matches the real pointers exactly. | The map names the owner of a page that has moved. | All of the map matches, after every command. |
+| A step moves a limited number of pages, and reports the pages moved and the bytes returned. | A step keeps to its limit and counts its moves truly, and a cut counts the bytes that the file lost. | The report prints those numbers. |
+
+The rest of this section has the detail: first all that's proved, then what the program checks as it
+runs, and lastly what's only tested. `stet prove --thorough` checks the proofs, and
+`stet test --thorough --scripts` runs the tests.
+
+### What's proved
+These hold for one transaction, and take the saved map as it was read. A page is in use if the map
+says so, and its owner is the page that points to it.
+
+**Pages in use**
 - A page that's in use is never handed out for new contents, and nor is the header or a page of the
-  map. The file doesn't grow while it counts a free page. That every hole gets found is only tested.
+  map. The file doesn't grow while it counts a free page.
 - No page that's in use is dropped from the end, and the count of pages that a commit cuts the file
   to takes in all of them.
 - If the count of free pages was right at the last commit, it's right after every change to the map,
   and it's the count that's saved. When it's 0, no page is free.
 - The pages of the map that are made for a commit have each changed entry, and each other entry that
-  was read is as it was. That they reach the file is only tested.
+  was read is as it was.
 - Each page's entry is in a page before it, and no two pages share an entry.
 
 **Shrinking**
 - A move puts the same page in an earlier place and frees the old one. Its owner then points to the
-  new place and not to the old, and the map names that owner. That the entries of the pages below it
-  follow is only tested.
+  new place and not to the old, and the map names that owner.
 - Repairing a page changes each pointer to the moved page, and no other pointer, key or byte of a
-  value. That a move changes its owner in no other way, and that the program knows of every pointer
-  that a page can hold, are only tested.
+  value.
 - A step makes no more moves than its limit, counts them truly, and drops a page for each. It stops
   short of the limit only when the count of free pages is 0, and `--all` only succeeds after a step
   that reports 0.
-- A cut counts the bytes that the file really lost. That this count reaches the report, and that
-  the report is printed rightly, are only tested.
+- A cut counts the bytes that the file really lost.
 
-**Repacking.** These are about a repack's parts. That it gives each part the right sizes and keys,
-and acts on the answers, is only tested.
+**The parts of a repack**
 - Even if the store is replaced, a leaf is only packed or spread to a share that's from half to all
   of its own page's room, and only surveyed if the page size is the one that the repack began with.
 - A step takes up no more pages than its limit, to read, pack or spread them, and moves no more than
   that. The neighbors and branches that change along with a page aren't counted.
-- Neither packing nor spreading adds to the count of pages that the file is cut to. That the file
-  is never longer on the way, and that `freed` is true, are only tested.
+- Neither packing nor spreading adds to the count of pages that the file is cut to.
 - A leaf's share is the fill's percentage of its room, rounded down. The count of rows or children
   that fit in a page is exact. No way to divide the rows within the share takes fewer leaves than
-  filling each in turn. That a repack ends in those leaves, with the fewest branches, is only
-  tested.
-- A table is picked for spreading if, and only if, the spare pages cover what it needs. The tables
-  are never promised more pages than they have and the file has free. That their needs are worked
-  out rightly, and that a table that's picked does get spread, are only tested.
-- Given how many pages of data would be left, the dry run finds the shortest file that has them.
-  That its answer is what a repack gives is only tested. It never opens the store as a change,
-  though like any read it undoes one that was killed.
+  filling each in turn.
+- A table is picked for spreading if, and only if, the spare pages cover what it's said to need. The
+  tables are never promised more pages than they have and the file has free.
+- Given how many pages of data would be left, the dry run finds the shortest file that has them. It
+  never opens the store as a change, though like any read it undoes one that was killed.
 - So that new rows can't keep a repack going, each range of keys has an allowance of pages. Every
   page that's done counts against it, and the range isn't cut short as too long until it's used up.
-  That a repack left to itself reaches every page, and that it always ends, are only tested.
   Spreading can also stop early, if other commands take the free pages.
 - A repack only finishes with free pages left if the file is no shorter than after the step before.
 
@@ -221,35 +255,27 @@ and acts on the answers, is only tested.
   the journal and synced there. Only a page that was free at the last commit is spared, and no page
   is saved again once it's been overwritten. Each record's checksum takes in the change's stamp.
 - A recovery syncs the journal before it writes, and never writes to a file that's shorter than
-  when the change began. That it reads the records back, and puts each one in its place, is only
-  tested.
+  when the change began.
 - A commit or a recovery syncs the file that it wrote before it removes the journal. A commit cuts
-  the file only after that, and syncs the cut. What a crash leaves on a disk is only tested.
+  the file only after that, and syncs the cut.
 
 **Trees**
-- Splitting a node, or joining two, keeps all of their rows and children in order. The rest of the
-  trees' work, and the bytes that a page is written as, are only tested.
+- Splitting a node, or joining two, keeps all of their rows and children in order.
 
 **Taking turns**
 - Given what a read sees of the other commands, it waits just when a change is ahead of it and no
-  read has stalled. One that passes a change may only stall if a read that's in turn has. That it
-  sees them rightly, and that everyone gets a turn in the end, are only tested.
+  read has stalled. One that passes a change may only stall if a read that's in turn has.
 - No transaction reads standard input or writes standard output itself. A scan hands its rows to
-  another task, and that it stops waiting for that task in time is only tested.
+  another task.
 
-**Output**
-- A command only exits with 0 once all of its standard output has been written. What it says and
-  does otherwise is only tested.
-
-**Loading**
+**Input and output**
 - A line with no line feed at its end is never read as a row, and no other line is called cut short.
-  That a load reads all of its lines in that way is only tested.
+- A command only exits with 0 once all of its standard output has been written.
 
-## What's checked as it runs
+### What's checked as it runs
 - Each page that's read, and each record of the journal, has to match its checksum.
 - Before a page that the map calls free is reused or cut off, that part of the map has to match a
-  32-bit fingerprint in the header. That's how a write that the disk lost is noticed. Keeping the
-  fingerprints up to date is only tested.
+  32-bit fingerprint in the header. That's how a write that the disk lost is noticed.
 - If the file is longer than its header says, the whole store is checked before it's changed.
 - Before a move, the owner that the map names has to be in use and to hold the pointer, and its part
   of the map has to match its fingerprint.
@@ -259,39 +285,72 @@ and acts on the answers, is only tested.
 - A page that the map says is free can't be changed or freed again, and a changed page can't point
   to it.
 
-## What's only tested
-- Rows read the same, the map is exact and the report is true after every step, on generated
-  commands that are compared with a plain Map.
+### What's only tested
+Nothing here is proved, including that the transactions add up to a correct store.
+
+**Rows, the map and shrinking**
+- Rows read the same, the map matches the real pointers and the report is true after every step, on
+  generated commands that are compared with a plain Map.
+- Every hole gets found, the map's changed pages reach the file, and the fingerprints are kept up to
+  date.
+- The program knows of every pointer that a page can hold. A move changes the owner in no other way
+  than its repair, and the entries of the pages below the moved one follow it.
+- The trees put, find and delete rows rightly, and each page reads back from the bytes that it's
+  written as.
+- A store that the first version saved can still be read and shrunk.
+
+**Repacking**
+- A repack gives each of its parts the right sizes and keys, and acts on their answers. Left to
+  itself it reaches every page, and it ends even if rows keep arriving.
+- It leaves generated trees of any shape in the fewest pages, whatever its limit, and a second
+  changes no byte. At lower fills it works out what each table needs, and gives each leaf its share
+  if the file has the room.
+- It always gives what its dry run said, and both name just the tables that are left with a leaf
+  over its share.
+- The file is never longer on the way, and `freed` is true. A step reads only a few pages where
+  there's nothing to pack.
+
+**Kills and damage**
 - A change is made in full or not at all, with a kill, a power cut or a disk error at each file
-  operation, and again during recovery. A script also kills the real program as it shrinks and
-  as it repacks.
-- A repack leaves generated trees of any shape in the fewest pages, whatever its limit, and a second
-  changes no byte. At lower fills it gives each leaf its share if the file has the room, and always
-  gives what its dry run said. A step reads only a few pages where there's nothing to pack.
-- A repack and its dry run name just the tables that are left with a leaf over its share.
+  operation, and again during recovery. That covers reading the journal back, and what a crash
+  leaves on a disk. Scripts also kill the real program as it shrinks and as it repacks.
 - After the map loses a write, each change is refused or else keeps every row.
 - After a table's page loses a write, changes to that table don't harm another's rows. Reads of the
   damaged table may still be wrong: see NOTES.md.
+- A damaged page causes no panic and no endless loop.
 - A command changes one store in full, though its folder is renamed as it runs. A store that's
   swapped in between the steps of a repack or a shrink stays sound, with the same rows.
+
+**Taking turns**
 - Commands that run at the same time act as if they took turns.
-- Who waits for whom, on generated reads in simulated time, and with real pipes and signals.
+- They see each other rightly, and each gets its turn in the end. That's tried on generated reads in
+  simulated time, and with real pipes and signals.
 - A stalled scan lets a change in and still prints every row, and otherwise sets no rows aside.
 - A queue keeps its order and clears soon, on generated queues and with 2,000 real commands.
-- A damaged page causes no panic and no endless loop.
-- A store that the first version saved can still be read and shrunk.
+
+**Input and output**
+- A load saves whole rows or none, wherever its input is cut.
+- Each command prints the right words and numbers, and does as this page says if its output is lost.
 
 ## The code
-From the bottom up, in src/:
+These are the modules in src/, from the bottom up.
 - `layout`, `page` and `page_format` say where pages are, what they hold and how they're written.
-- `turns` decides who has the store next, and `journal` and `data_file` make a change atomic.
-  Nothing else may touch a file.
+- `turns` decides who has the store next. `line` keeps a waiting command's place, and `marks` is how
+  commands see each other.
+- `journal` and `data_file` make a change atomic. Only they, `turns` and `marks` may touch a file.
 - `saved_map` reads the pointer map and checks it by `fingerprint`. `pointer_map` changes it, and
   hands out free pages.
 - `pager` caches, adds and moves pages, and tells the map who points to each.
 - `values`, `node`, `tree` and `tables` store the rows.
-- `shrink` takes a step. So does `repack`, in which `packing` fills or spreads one page and `sweep`
-  says which is next. `survey` works out the pages that a table would take, and `plan` picks the
-  tables to spread. `forecast` is the dry run, which uses those two as well.
+- `shrink` takes a shrink's steps, and `repack` takes a repack's.
+- `agenda` is a repack's queue of work, in which `sweep` says which of a table's pages is next and
+  `packing` fills or spreads it. `survey` works out the pages that a table would take, and `plan`
+  picks the tables to spread. `forecast` is the dry run, which uses those two as well.
 - `audit` is the `check` command, which the pager also runs when in doubt.
-- `options`, `row_text` and `main` are the command line, and `spool` prints a scan's rows.
+- `options` is the command line. `main` chooses the command, and `commands` carries it out.
+- `wording` has the words of reports and errors, and `row_text` has the form of a row's line.
+  `output` prints, and says when to use `spool`, which prints a scan's rows.
+
+A module's tests are beside it, and share `helpers`, `tamper` and the slow models in `shapes`. Those
+in main.tests and src/end_to_end/ run whole commands on a simulated machine. The scripts in test/
+run the built program.
