@@ -3,7 +3,7 @@
 // A table is surveyed if the fill is below 100, then packed, and then spread if the plan says so.
 // It has one place here at a time, and `Agenda.end_pass` says where it goes next. None of this
 // names a page, so other commands may change anything between two steps.
-import ./layout { FillPercent, PageId }
+import ./layout { PageId }
 import ./node
 import ./packing { Next, Outcome }
 import ./pager { Pager }

@@ -9,7 +9,7 @@ const max_distance = 512
 
 // A command that's this far behind another of its kind has no marks, since that one holds back all
 // that it would.
-pub const far_back = 1024
+pub const far_back_places = 1024
 
 // Of the reads that are waiting, only those in this many places keep looking for their turn.
 const reads_looking = 16
@@ -95,7 +95,7 @@ fn Place.measure_distance(self, notice: Notice) -> Distance {
     some(:about(_)) | none => @places_ahead(at_most: max_distance)
   }
 
-  if places == max_distance and @marks.is_waiting_before(@number - far_back, @kinds[..1]) {
+  if places == max_distance and @marks.is_waiting_before(@number - far_back_places, @kinds[..1]) {
     :far_back
   } else {
     :about(places)

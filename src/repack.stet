@@ -93,6 +93,7 @@ fn Job.step(
     last Job.survey_step returned result or last Job.packing_step returned result
   }
 
+  claim before agenda.survey_leaf(surveyed, _, _, _) { surveyed.page_size == old @page_size }
   claim if @is_finished() != (old self).is_finished() { Job.packing_step called }
 
   if @phase is :surveying {
@@ -111,7 +112,6 @@ fn Job.survey_step(edit self, store: Path, max_pages: Size, cache_bytes: Size) -
   proved require @phase is :surveying
 
   claim agenda.survey_leaf.calls.size <= max_pages
-  claim before agenda.survey_leaf(surveyed, _, _, _) { surveyed.page_size == old @page_size }
   claim Pager.change never called and Pager.add never called and Pager.remove never called
 
   var free_pages: Size = 0

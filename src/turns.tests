@@ -193,7 +193,7 @@ test "commands that are far back keep their order, though all those ahead go at 
       if at < 3 {
         _ = take_turn(at != 2, if at == 0 { released } else { 0s })
       } else {
-        _places = marks.add_places(2 * line.far_back)
+        _places = marks.add_places(2 * line.far_back_places)
         sleep(1m)
       }
     }),
